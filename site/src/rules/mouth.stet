@@ -1,0 +1,60 @@
+// The fish's mouth, which is one fixed polygon. It's seen head-on, with x to the right and y up,
+// and is measured in millimeters.
+
+// The point (x / scale, y / scale). Keeping the fraction means that no rounding ever decides which
+// side of a lip a point is on.
+pub data Point { x: Numerator, y: Numerator, scale: Denominator = 1 }
+
+type Numerator = Int where -100_000_000_000_000 <= it <= 100_000_000_000_000
+type Denominator = Int where 1 <= it <= 100_000_000_000
+
+// One side of the polygon. The mouth is on its left.
+pub data Lip { from_x: i8, from_y: i8, to_x: i8, to_y: i8, length: u8 } where length > 0
+
+// The corners are placed so that every lip has a whole length, which keeps distances exact too.
+pub const lips = [
+  Lip { from_x: 0, from_y: 38, to_x: -36, to_y: 23, length: 39 },
+  Lip { from_x: -36, from_y: 23, to_x: -52, to_y: -7, length: 34 },
+  Lip { from_x: -52, from_y: -7, to_x: -28, to_y: -39, length: 40 },
+  Lip { from_x: -28, from_y: -39, to_x: 28, to_y: -39, length: 56 },
+  Lip { from_x: 28, from_y: -39, to_x: 52, to_y: -7, length: 40 },
+  Lip { from_x: 52, from_y: -7, to_x: 36, to_y: 23, length: 34 },
+  Lip { from_x: 36, from_y: 23, to_x: 0, to_y: 38, length: 39 },
+]
+
+// The same mouth, described without the table of lips so that each checks the other. It has a flat
+// bottom, and three slopes that are mirrored left and right.
+pub spec fn is_in_mouth(x: Int, y: Int, scale: Int) -> Bool {
+  y >= -39 * scale and is_under_slopes(x, y, scale) and is_under_slopes(-x, y, scale)
+}
+
+spec fn is_under_slopes(x: Int, y: Int, scale: Int) -> Bool {
+  5 * x + 12 * y <= 456 * scale and 15 * x + 8 * y <= 724 * scale and 4 * x - 3 * y <= 229 * scale
+}
+
+// How far the point is on the mouth's side of this lip, in hundredths of a millimeter, rounded
+// down.
+pub fn Lip.gap_to(self, point: Point) -> Int {
+  across = (Int(@to_x) - @from_x) * (point.y - @from_y * point.scale)
+    - (Int(@to_y) - @from_y) * (point.x - @from_x * point.scale)
+  (across * 100).floor_div(@length * point.scale)
+}
+
+// A point that's exactly on a lip doesn't stick out.
+pub fn sticks_out(point: Point) -> Bool {
+  claim result == not is_in_mouth(point.x, point.y, point.scale)
+
+  lips.any(lip => lip.gap_to(point) < 0)
+}
+
+// If three points are in the mouth, so is every weighted average of them, which is the whole
+// triangle between them. An outline is covered by the triangles between a solid's corners, so
+// testing the corners is enough.
+pub proof fn triangles_stay_inside(a: Point, b: Point, c: Point, i: Size, j: Size, k: Size) {
+  require not sticks_out(a), not sticks_out(b), not sticks_out(c)
+  claim is_in_mouth(
+    i * a.x + j * b.x + k * c.x,
+    i * a.y + j * b.y + k * c.y,
+    i * a.scale + j * b.scale + k * c.scale,
+  )
+}
