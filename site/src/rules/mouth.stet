@@ -1,5 +1,6 @@
 // The fish's mouth, which is one fixed polygon. It's seen head-on, with x to the right and y up,
 // and is measured in millimeters.
+import vectors { Vec2, vec2 }
 
 // The point (x / scale, y / scale). Keeping the fraction means that no rounding ever decides which
 // side of a lip a point is on.
@@ -7,6 +8,8 @@ pub data Point { x: Numerator, y: Numerator, scale: Denominator = 1 }
 
 type Numerator = Int where -100_000_000_000_000 <= it <= 100_000_000_000_000
 type Denominator = Int where 1 <= it <= 100_000_000_000
+
+pub fn Point.vector(self) -> Vec2<F64> { vec2(F64(@x), F64(@y)) / F64(@scale) }
 
 // One side of the polygon. The mouth is on its left.
 pub data Lip { from_x: i8, from_y: i8, to_x: i8, to_y: i8, length: u8 } where length > 0
