@@ -1,0 +1,79 @@
+// A block is a convex piece of a meal. It's given by its corners, and its faces are worked out.
+import ./pose { Corner, Vec3 }
+
+pub table Material | hue: F64 | saturation: F64 | lightness: F64 {
+  pine             | 32.0     | 58.0            | 56.0
+  oak              | 22.0     | 48.0            | 42.0
+  cheese           | 48.0     | 92.0            | 62.0
+  gold             | 42.0     | 85.0            | 52.0
+  quartz           | 195.0    | 60.0            | 74.0
+  fluorite         | 172.0    | 62.0            | 50.0
+  amethyst         | 274.0    | 66.0            | 66.0
+  sapphire         | 220.0    | 85.0            | 62.0
+  iron             | 208.0    | 18.0            | 56.0
+  velvet           | 96.0     | 36.0            | 50.0
+  ebony            | 250.0    | 20.0            | 38.0
+  ivory            | 45.0     | 45.0            | 86.0
+  sandstone        | 36.0     | 42.0            | 70.0
+}
+
+// The corners go counterclockwise, seen from outside, and the normal is a unit vector that points
+// out.
+pub data Face { corners: List<Vec3>, normal: Vec3 }
+pub data Block { material: Material, corners: List<Corner>, faces: List<Face> }
+
+// Corners are whole millimeters, so one that's this close to a plane is on it.
+pub const flatness = 1e-7
+
+pub fn Block.new(material: Material, corners: [Corner]) -> Block {
+  points = corners.map(corner => corner.vector())
+  var faces = List<Face>()
+  for i, a in points {
+    for j, b in points[..i] {
+      for c in points[..j] {
+        face = face_through(a, b, c, points) else continue
+        if not faces.any(known => (known.normal - face.normal).length() < flatness) {
+          faces.push(face)
+        }
+      }
+    }
+  }
+
+  Block { material, corners, faces }
+}
+
+// Three corners are on a face if no corner is beyond their plane.
+fn face_through(a: Vec3, b: Vec3, c: Vec3, points: [Vec3]) -> Face? {
+  var normal = try (b - a).cross(c - a).normalize()
+  if normal.dot(middle(points) - a) > 0.0 { normal = -normal }
+  if points.any(point => normal.dot(point - a) > flatness) { return none }
+
+  on_plane = points.filter(point => normal.dot(point - a) > -flatness)
+  center = middle(on_plane)
+  east = a - center
+  north = normal.cross(east)
+  corners = on_plane.sorted_by(point => north.dot(point - center).atan2(east.dot(point - center)))
+  Face { corners, normal }
+}
+
+pub fn middle(points: [Vec3]) -> Vec3 {
+  var total = Vec3.zero()
+  for point in points { total += point }
+
+  total / F64(points.size)
+}
+
+// How far a point is outside the face's plane.
+pub fn Face.height_of(self, point: Vec3) -> F64 { @normal.dot(point - @corners[0]) }
+
+// In cubic millimeters. Each triangle of the surface makes a tetrahedron with the origin.
+pub fn Block.volume(self) -> F64 {
+  var total = 0.0
+  for face in @faces {
+    for i in 2..face.corners.size {
+      total += face.corners[0].dot(face.corners[i - 1].cross(face.corners[i])) / 6.0
+    }
+  }
+
+  total
+}
