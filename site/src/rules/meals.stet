@@ -1,0 +1,71 @@
+// The menu, roughly from the easiest meal to the hardest.
+import json { Json }
+import ./fit
+import ./pose { Pose, Turn }
+import ./shapes
+import ./solid { Solid }
+
+pub table Meal  | title: Str {
+  tea_crate     | "Tea crate"
+  cheese        | "Wedge of cheese"
+  quartz        | "Quartz point"
+  sea_chest     | "Sea chest"
+  anchor        | "Anchor"
+  crushed_crate | "Crushed crate"
+  twisted_wedge | "Twisted wedge"
+  sofa          | "Sofa"
+  fluorite      | "Fluorite"
+  amethyst      | "Amethyst cluster"
+  piano         | "Grand piano"
+  great_shard   | "The Great Shard"
+}
+
+pub Meal is Json
+
+table shape(meal: Meal) -> Solid {
+  :tea_crate     => shapes.tea_crate()
+  :cheese        => shapes.cheese()
+  :quartz        => shapes.quartz()
+  :sea_chest     => shapes.sea_chest()
+  :anchor        => shapes.anchor()
+  :crushed_crate => shapes.crushed_crate()
+  :twisted_wedge => shapes.twisted_wedge()
+  :sofa          => shapes.sofa()
+  :fluorite      => shapes.fluorite()
+  :amethyst      => shapes.amethyst()
+  :piano         => shapes.piano()
+  :great_shard   => shapes.great_shard()
+}
+
+const solids: List<Solid> = Meal.all.map(shape)
+
+pub fn Meal.solid(self) -> read Solid { solids[Int(self)] }
+
+pub fn Meal.fits(self, held: Pose) -> Bool { fit.fits(@solid().corners, held) }
+
+// These were found by a search for the pose with the most clearance.
+pub table stored_pose(meal: Meal) -> Pose {
+  :tea_crate     => Pose { up: -531 }
+  :cheese        => Pose { turn: Turn { y: -89, w: 996 }, right: 1276, up: -405 }
+  :quartz        => Pose { up: -464 }
+  :sea_chest     => Pose { up: -184 }
+  :anchor        => Pose { turn: Turn { x: 1, w: 100 }, up: -701 }
+  :crushed_crate => Pose { turn: Turn { x: 198, y: -224, z: 195, w: 934 }, right: 25, up: -424 }
+  :twisted_wedge => Pose { turn: Turn { x: 3, y: -20, z: -77, w: 997 }, right: -61, up: -69 }
+  :sofa          => Pose { turn: Turn { x: 924, y: -382, w: 0 }, right: 59, up: -904 }
+  :fluorite      => Pose { turn: Turn { x: -652, y: -676, z: -267, w: 216 }, right: -21, up: -119 }
+  :amethyst      => Pose { turn: Turn { x: 203, y: -58, z: 47, w: 976 }, right: -22, up: -431 }
+  :piano         => Pose { turn: Turn { x: -35, y: -15, z: -83, w: 996 }, right: -26, up: -500 }
+  :great_shard   => Pose { turn: Turn { x: -836, y: -539, z: -84, w: 50 }, right: -1664, up: 303 }
+}
+
+// The build tries each stored pose, and lists the meals that go down.
+const edible: List<Meal> = Meal.all.filter(meal => meal.fits(stored_pose(meal)))
+
+pub proof fn every_stored_pose_fits(meal: Meal) { claim edible.has(meal) }
+
+// A meal arrives askew and nearly broadside, looking as hopeless as it can.
+pub fn Meal.first_pose(self) -> Pose {
+  side = if Int(self) % 2 == 0 { -1 } else { 1 }
+  Pose { turn: Turn { x: 24, y: 45 * side, z: 2 * side, w: 86 } }
+}
