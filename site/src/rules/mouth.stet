@@ -14,6 +14,9 @@ pub fn Point.vector(self) -> Vec2<F64> { vec2(F64(@x), F64(@y)) / F64(@scale) }
 // One side of the polygon. The mouth is on its left.
 pub data Lip { from_x: i8, from_y: i8, to_x: i8, to_y: i8, length: u8 } where length > 0
 
+pub fn Lip.start(self) -> Vec2<F64> { vec2(F64(@from_x), F64(@from_y)) }
+pub fn Lip.end(self) -> Vec2<F64> { vec2(F64(@to_x), F64(@to_y)) }
+
 // The corners are placed so that every lip has a whole length, which keeps distances exact too.
 pub const lips = [
   Lip { from_x: 0, from_y: 38, to_x: -36, to_y: 23, length: 39 },
