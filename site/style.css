@@ -38,3 +38,19 @@ h1 em { color: var(--glow); font-size: 1.3em; font-weight: 700 }
 .tank h2 { font-size: 1.9rem }
 
 #stage { display: block; width: 100%; height: 100% }
+
+.verdict {
+  position: absolute;
+  inset: auto 0 0.75rem;
+  width: fit-content;
+  margin: 0 auto;
+  padding: 0.4rem 1rem;
+  border-radius: 2rem;
+  background: rgb(4 8 20 / 0.85);
+  color: #ffb3c0;
+  font-size: 1rem;
+  font-variant-numeric: tabular-nums;
+  pointer-events: none;
+}
+
+.verdict.fits { color: #6dffb8 }

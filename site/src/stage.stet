@@ -3,7 +3,8 @@ import browser
 import vectors { vec2 }
 import ./art/brush { Sheet }
 import ./art/face { Expression, draw_face }
-import ./art/facets { draw_facets, facets_of }
+import ./art/facets { facets_of }
+import ./art/marks
 import ./art/sea
 import ./game
 
@@ -18,9 +19,11 @@ fn draw(sheet: Sheet, seconds: F64) {
   zoom = min(sheet.size.x, sheet.size.y) / 200.0
   sea.draw_snow(sheet, seconds)
   sheet.look_at(vec2(0.0, 0.0), zoom)
-  draw_face(sheet.pen, Expression { seconds, looking_at: game.held.offset() })
+  teeth = brush.ease(game.overhang, 6.0, 24.0)
+  draw_face(sheet.pen, Expression { seconds, looking_at: game.held.offset(), teeth })
   facets = facets_of(game.meal.solid(), game.held.turn.rotation(), game.held.offset())
-  draw_facets(sheet.pen, facets, 1.0 / zoom)
+  flags = game.flagged.map(corner => game.held.project(corner).vector())
+  marks.draw_against_lips(sheet.pen, facets, flags, 1.0 / zoom)
 }
 
 pub view Stage() {

@@ -48,3 +48,9 @@ fn gap_at(corner: Corner, held: Pose) -> Gap {
   lip = lips.min_by(it => it.gap_to(point)) else panic("the mouth has lips")
   Gap { corner, lip, width: lip.gap_to(point) }
 }
+
+// How far the worst corner is from the mouth, in millimeters, or 0 if none sticks out.
+pub fn overhang(corners: [Corner], held: Pose) -> F64 {
+  points = flagged(corners, held).map(corner => held.project(corner).vector())
+  points.map(point => (point - mouth.nearest_on_lips(point)).length()).max() else 0.0
+}

@@ -30,3 +30,9 @@ test "the narrowest gap is found at any corner and any lip" {
 
   expect narrowest_gap(corners, Pose {}) == Gap { corner: corners[1], lip: lips[4], width: 500 }
 }
+
+test "the overhang is that of the worst corner, and ignores any that are inside" {
+  expect overhang(rod, Pose { right: 500, up: -700 }) == 13.0
+  expect overhang([Corner { x: 0, y: 0, z: 0 }, Corner { x: 0, y: -41, z: 0 }], Pose {}) == 2.0
+  expect overhang(rod, Pose { turn: end_on }) == 0.0
+}

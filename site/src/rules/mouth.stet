@@ -6,8 +6,9 @@ import vectors { Vec2, vec2 }
 // side of a lip a point is on.
 pub data Point { x: Numerator, y: Numerator, scale: Denominator = 1 }
 
-type Numerator = Int where -100_000_000_000_000 <= it <= 100_000_000_000_000
-type Denominator = Int where 1 <= it <= 100_000_000_000
+// These limits hold any corner in any pose, and leave room in an Int to measure its gaps.
+type Numerator = Int where -300_000_000_000_000 <= it <= 300_000_000_000_000
+type Denominator = Int where 1 <= it <= 400_000_000_000
 
 pub fn Point.vector(self) -> Vec2<F64> { vec2(F64(@x), F64(@y)) / F64(@scale) }
 
@@ -63,4 +64,15 @@ pub proof fn triangles_stay_inside(a: Point, b: Point, c: Point, i: Size, j: Siz
     i * a.y + j * b.y + k * c.y,
     i * a.scale + j * b.scale + k * c.scale,
   )
+}
+
+// The closest place on the lips, for showing how far a corner sticks out.
+pub fn nearest_on_lips(point: Vec2<F64>) -> Vec2<F64> {
+  lips.map(lip => lip.nearest_to(point)).min_by(place => (place - point).length())
+    else panic("the mouth has lips")
+}
+
+pub fn Lip.nearest_to(self, point: Vec2<F64>) -> Vec2<F64> {
+  along = @end() - @start()
+  @start() + along * ((point - @start()).dot(along) / along.length_squared()).clamp(0.0, 1.0)
 }

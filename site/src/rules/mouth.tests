@@ -20,3 +20,8 @@ test "a gap is measured at right angles to the lip" {
   expect lips[2].gap_to(Point { x: -36, y: -20 }) == 500
   expect lips[3].gap_to(Point { x: 10, y: -83, scale: 2 }) == -250
 }
+
+test "the nearest place on the lips may be along one, or where two meet" {
+  expect nearest_on_lips(vec2(14.0, -50.0)) == vec2(14.0, -39.0)
+  expect nearest_on_lips(vec2(90.0, -7.0)) == vec2(52.0, -7.0)
+}

@@ -22,7 +22,7 @@ pub data Turn { x: Part = 0, y: Part = 0, z: Part = 0, w: Part = 1 }
 
 pub Turn is Json
 
-const largest_part = 10_000
+const largest_part = 30_000
 type Part = Int where -largest_part <= it <= largest_part
 
 pub fn Turn.nearest(rotation: Rotation) -> Turn {

@@ -1,0 +1,65 @@
+// The marks that show how a meal's outline stands against the lips. They keep their size on the
+// screen, so each takes `pixel`, which is how many millimeters a pixel covers.
+import browser
+import ../rules/mouth
+import ../rules/pose { Vec2 }
+import ./brush { Pen, add_polygon, circle, fill, line, polygon, stroke }
+import ./face { mouth_outline }
+import ./facets { Facet, draw_facets }
+
+const flag_color = "#ff4060"
+const fit_color = "#6dffb8"
+
+pub fn draw_against_lips(pen: Pen, meal: [Facet], flags: [Vec2], pixel: F64) {
+  color = if flags.is_empty() { fit_color } else { "#e4f8ff" }
+
+  // The faces cover every stroke but those around the outline.
+  silhouette(pen, meal)
+  stroke(pen, color, 3.0 * pixel)
+  draw_facets(pen, meal, pixel)
+  draw_hidden_edges(pen, meal, pixel)
+  tint_overhang(pen, meal)
+
+  polygon(pen, mouth_outline)
+  stroke(pen, if flags.is_empty() { "#6dffb840" } else { "#04081460" }, 7.0 * pixel)
+  stroke(pen, color, 1.5 * pixel)
+  for flag in flags { draw_tether(pen, flag, pixel) }
+  for flag in flags { draw_flag(pen, flag, pixel) }
+}
+
+fn silhouette(pen: Pen, meal: [Facet]) {
+  pen.begin_path()
+  for facet in meal {
+    if facet.faces_viewer() { add_polygon(pen, facet.points) }
+  }
+}
+
+// A corner at the back can stick out too, and its flag needs something to sit on.
+fn draw_hidden_edges(pen: Pen, meal: [Facet], pixel: F64) {
+  pen.begin_path()
+  for facet in meal { add_polygon(pen, facet.points) }
+  stroke(pen, "rgb(255 255 255 / 0.16)", pixel)
+}
+
+fn tint_overhang(pen: Pen, meal: [Facet]) {
+  pen.save()
+  polygon(pen, mouth_outline)
+  pen.rect(-500, -500, 1000, 1000)
+  pen.clip(:evenodd)
+  silhouette(pen, meal)
+  fill(pen, "rgb(150 10 60 / 0.26)")
+  pen.restore()
+}
+
+fn draw_tether(pen: Pen, corner: Vec2, pixel: F64) {
+  pen.set_line_dash([2.0 * pixel, 4.0 * pixel])
+  line(pen, corner, mouth.nearest_on_lips(corner))
+  stroke(pen, "#ffb3c0", 1.2 * pixel)
+  pen.set_line_dash(List<F64>())
+}
+
+fn draw_flag(pen: Pen, corner: Vec2, pixel: F64) {
+  circle(pen, corner, 5.5 * pixel)
+  stroke(pen, "white", 2.5 * pixel)
+  fill(pen, flag_color)
+}

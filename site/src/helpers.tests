@@ -1,0 +1,38 @@
+// Steps that the page tests share. The figures that those tests expect were worked out apart from
+// this program, with Rodrigues' rotation formula and by measuring to points along each lip.
+import test_tabs { BrowserTab, TestColor, css, open_tab }
+
+pub const stage = css("#stage")
+
+// Every frame has to be drawn, so a low rate keeps the tests quick.
+pub fn open_game() -> BrowserTab {
+  tab = open_tab("/")
+  tab.set_frame_rate(10)
+  tab
+}
+
+pub fn verdict(tab: BrowserTab) -> Text { tab.texts(css(".verdict")).join("") }
+
+pub const first_verdict = "8 corners stick out, the worst by 39.6 mm"
+
+pub fn press_times(tab: BrowserTab, key: Str, times: Int) {
+  for _ in 0..times { tab.press(key) }
+}
+
+// This leaves one corner of the crate 3.2 mm over the upper right lip.
+pub fn turn_crate_end_on(tab: BrowserTab) {
+  press_times(tab, "up", 7)
+  press_times(tab, "right", 10)
+}
+
+// With a meal as small as the crate, the stage is 200 mm across its shorter side.
+pub fn zoom(tab: BrowserTab) -> F64 {
+  box = tab.bounding_box(stage)
+  min(box.width, box.height) / 200.0
+}
+
+// The stage's color at a place that's given in millimeters from the middle of the mouth.
+pub fn color_at(tab: BrowserTab, x: F64, y: F64) -> TestColor {
+  box = tab.bounding_box(stage)
+  tab.color_at(stage, box.width / 2.0 + x * zoom(tab), box.height / 2.0 - y * zoom(tab))
+}

@@ -1,0 +1,17 @@
+// How measurements are put to the player.
+
+// A length that would round to zero is spelled out, so that nothing sticks out by "0.0 mm".
+pub fn millimeters(length: F64) -> Text {
+  if length < 0.1 { "under 0.1 mm" } else { "{length.to_fixed(1)} mm" }
+}
+
+expect millimeters(0.04) == "under 0.1 mm"
+expect millimeters(8.26) == "8.3 mm"
+
+pub fn sticking_out(corners: Int, overhang: F64) -> Text {
+  if corners == 1 { return "1 corner sticks out, by {millimeters(overhang)}" }
+  "{corners} corners stick out, the worst by {millimeters(overhang)}"
+}
+
+expect sticking_out(1, 2.0) == "1 corner sticks out, by 2.0 mm"
+expect sticking_out(3, 12.5) == "3 corners stick out, the worst by 12.5 mm"
