@@ -16,7 +16,7 @@ h2 { font-family: var(--font-heading) }
 
 main {
   display: grid;
-  grid-template: "header" auto "tank" minmax(0, 1fr) / minmax(0, 1fr);
+  grid-template: "header" auto "tank" minmax(0, 1fr) "controls" auto / minmax(0, 1fr);
   height: 100dvh;
   min-height: 36rem;
 }
@@ -37,7 +37,8 @@ h1 em { color: var(--glow); font-size: 1.3em; font-weight: 700 }
 .tank hgroup { position: absolute; top: 1rem; left: 1.25rem; pointer-events: none }
 .tank h2 { font-size: 1.9rem }
 
-#stage { display: block; width: 100%; height: 100% }
+#stage { display: block; width: 100%; height: 100%; cursor: grab; touch-action: none }
+#stage.held { cursor: grabbing }
 
 .verdict {
   position: absolute;
@@ -54,3 +55,13 @@ h1 em { color: var(--glow); font-size: 1.3em; font-weight: 700 }
 }
 
 .verdict.fits { color: #6dffb8 }
+
+.controls {
+  grid-area: controls;
+  display: flex;
+  flex-wrap: wrap;
+  justify-content: space-between;
+  gap: 0.5rem 1rem;
+  padding: 0.6rem 0.75rem;
+  border-top: var(--hairline);
+}

@@ -1,5 +1,7 @@
 // A puzzle in which the player tumbles a solid until it fits through a fish's mouth.
+import widgets/tooltips
 import ./game
+import ./hand
 import ./keys
 import ./stage { Stage }
 import ./wording
@@ -21,5 +23,7 @@ view Page() {
       <Stage/>
       <p role="status" class="verdict" class.fits={game.flagged.is_empty()}>{@verdict}</p>
     </section>
+    <div class="controls"><hand.Tools/></div>
+    <tooltips.Tooltips/>
   </main>
 }

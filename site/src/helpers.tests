@@ -1,6 +1,6 @@
 // Steps that the page tests share. The figures that those tests expect were worked out apart from
 // this program, with Rodrigues' rotation formula and by measuring to points along each lip.
-import test_tabs { BrowserTab, TestColor, css, open_tab }
+import test_tabs { BrowserTab, TestColor, css, open_tab, wait }
 
 pub const stage = css("#stage")
 
@@ -8,6 +8,7 @@ pub const stage = css("#stage")
 pub fn open_game() -> BrowserTab {
   tab = open_tab("/")
   tab.set_frame_rate(10)
+  wait(200ms)
   tab
 }
 
@@ -25,14 +26,21 @@ pub fn turn_crate_end_on(tab: BrowserTab) {
   press_times(tab, "right", 10)
 }
 
-// With a meal as small as the crate, the stage is 200 mm across its shorter side.
-pub fn zoom(tab: BrowserTab) -> F64 {
+// Where on the stage a place is, if it's given in millimeters from the middle of the mouth.
+pub fn pixel_of(tab: BrowserTab, x: F64, y: F64) -> (F64, F64) {
   box = tab.bounding_box(stage)
-  min(box.width, box.height) / 200.0
+
+  // With a meal as small as the crate, the stage is 200 mm high.
+  zoom = box.height / 200.0
+  (box.width / 2.0 + x * zoom, box.height / 2.0 - y * zoom)
 }
 
-// The stage's color at a place that's given in millimeters from the middle of the mouth.
 pub fn color_at(tab: BrowserTab, x: F64, y: F64) -> TestColor {
-  box = tab.bounding_box(stage)
-  tab.color_at(stage, box.width / 2.0 + x * zoom(tab), box.height / 2.0 - y * zoom(tab))
+  (left, top) = pixel_of(tab, x, y)
+  tab.color_at(stage, left, top)
+}
+
+pub fn point_at(tab: BrowserTab, x: F64, y: F64) {
+  (left, top) = pixel_of(tab, x, y)
+  tab.point_at(stage, left, top)
 }

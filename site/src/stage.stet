@@ -1,36 +1,62 @@
 // The head-on view, where the player holds a meal up to the mouth.
 import browser
 import vectors { vec2 }
-import ./art/brush { Sheet }
+import ./art/brush { Sheet, ease }
 import ./art/face { Expression, draw_face }
 import ./art/facets { facets_of }
 import ./art/marks
 import ./art/sea
 import ./game
+import ./hand
+import ./rules/pose { Vec2 }
+
+// Pixels to a millimeter. It's none until the first frame.
+var zoom: F64? = none
 
 fn animate(canvas: HTMLCanvasElement) {
+  var last_frame = 0.0
   loop {
     now = await Window.next_frame()
-    if brush.fresh_sheet(canvas) is some(sheet) { draw(sheet, now / 1000.0) }
+    sheet = brush.fresh_sheet(canvas) else continue
+    wanted = zoom_to_fit(sheet.size)
+    eased = wanted + ((@zoom else wanted) - wanted) * ((last_frame - now) / 250.0).exp()
+    @zoom = eased
+    last_frame = now
+    draw(sheet, eased, now / 1000.0)
   }
 }
 
-fn draw(sheet: Sheet, seconds: F64) {
-  zoom = min(sheet.size.x, sheet.size.y) / 200.0
+// The view always takes in the fish's face, and backs away for a meal that needs more room.
+fn zoom_to_fit(size: Vec2) -> F64 {
+  var reach = vec2(88.0, 100.0)
+  for corner in game.meal.solid().corners {
+    reach = reach.max(game.held.project(corner).vector().abs() * 1.08)
+  }
+
+  min(size.x / reach.x, size.y / reach.y) / 2.0
+}
+
+fn draw(sheet: Sheet, scale: F64, seconds: F64) {
   sea.draw_snow(sheet, seconds)
-  sheet.look_at(vec2(0.0, 0.0), zoom)
-  teeth = brush.ease(game.overhang, 6.0, 24.0)
+  sheet.look_at(vec2(0.0, 0.0), scale)
+  teeth = ease(game.overhang, 6.0, 24.0)
   draw_face(sheet.pen, Expression { seconds, looking_at: game.held.offset(), teeth })
   facets = facets_of(game.meal.solid(), game.held.turn.rotation(), game.held.offset())
   flags = game.flagged.map(corner => game.held.project(corner).vector())
-  marks.draw_against_lips(sheet.pen, facets, flags, 1.0 / zoom)
+  marks.draw_against_lips(sheet.pen, facets, flags, 1.0 / scale)
 }
 
 pub view Stage() {
   <canvas
     id="stage"
+    class.held={hand.is_holding}
     role="img"
     aria-label="{game.meal.title}, seen head-on against the fish's mouth"
     on.mount={await animate(element)}
+    on.pointerdown={if event.button == 0 { hand.press(event) }}
+    on.pointermove={if @zoom is some(zoom) { hand.drag(event, zoom) }}
+    on.pointerup={hand.release(event)}
+    on.pointercancel={hand.release(event)}
+    on.wheel={hand.roll_wheel(event)}
   ></canvas>
 }

@@ -1,0 +1,79 @@
+// Playing with a mouse, a pen or fingers.
+import icons { Icon }
+import vectors { vec2, vec3 }
+import extra/gestures { Motion }
+import extra/space
+import ./game
+import ./rules/pose { Vec2 }
+
+table Tool | label: Str | tip: Str                     | keys: Str {
+  tumble   | "Tumble"   | "Drag to roll the meal over" | "Arrows"
+  spin     | "Spin"     | "Drag around the meal, or use the wheel at any time" | "Q E"
+  nudge    | "Nudge"    | "Drag to slide the meal, or Shift-drag at any time" | "W A S D"
+}
+
+const radians_per_wheel_pixel = 0.0007
+
+// Near a meal's middle, the least slip would whirl it round.
+const shortest_spin_arm = 6.0
+
+var tool = Tool.tumble
+var pointers = gestures.Pointers.new()
+
+pub live is_holding = @pointers.count() > 0
+
+pub fn press(event: PointerEvent) { @pointers.press(event) }
+pub fn release(event: PointerEvent) { @pointers.cancel(event) }
+
+// `zoom` is how many pixels a millimeter covers.
+pub fn drag(event: PointerEvent, zoom: F64) {
+  motion = @pointers.move(event) else return
+  moved = vec2(motion.dx, -motion.dy) / zoom
+  place = vec2(motion.x - event.width / 2.0, event.height / 2.0 - motion.y) / zoom
+  match tool_for(event, motion) {
+    :tumble => tumble(moved)
+    :spin => spin(place - moved - game.held.offset(), place - game.held.offset())
+    :nudge => game.nudge(moved)
+  }
+}
+
+fn tool_for(event: PointerEvent, motion: Motion) -> Tool {
+  if event.shift or motion.pointer_count > 1 { :nudge } else { @tool }
+}
+
+// A meal's nearest tip keeps pace with the pointer, so a long one turns more gently.
+fn tumble(moved: Vec2) {
+  game.turn(vec3(-moved.y, moved.x, 0.0) / (game.meal.solid().span() / 2.0))
+}
+
+fn spin(from: Vec2, to: Vec2) {
+  if min(from.length(), to.length()) < shortest_spin_arm { return }
+  game.turn(vec3(0.0, 0.0, space.signed_angle_between(from, to)))
+}
+
+pub fn roll_wheel(event: PointerEvent) {
+  // With Ctrl, the wheel is the browser's zoom.
+  if event.ctrl { return }
+  event.prevent_default()
+  game.turn(vec3(0.0, 0.0, -event.dy * radians_per_wheel_pixel))
+}
+
+pub view Tools() {
+  <div class="segmented" role="group" aria-label="What dragging does">
+    for choice in Tool.all {
+      <button
+        aria-pressed={choice == @tool}
+        data-tip={choice.tip}
+        data-tip-keys={choice.keys}
+        on.click={@tool = choice}
+      >
+        match choice {
+          :tumble => <Icon name={icons.rotate_3d}/>
+          :spin => <Icon name={icons.rotate_cw}/>
+          :nudge => <Icon name={icons.move}/>
+        }
+        {choice.label}
+      </button>
+    }
+  </div>
+}

@@ -1,0 +1,63 @@
+import test_tabs { BrowserTab }
+import ./helpers { first_verdict, open_game, pixel_of, point_at, stage, verdict }
+
+with test_tabs
+
+fn drag_between(tab: BrowserTab, from: (F64, F64), to: (F64, F64)) {
+  point_at(tab, from.0, from.1)
+  tab.pointer_down()
+  point_at(tab, to.0, to.1)
+  tab.pointer_up()
+}
+
+test "a drag tumbles the meal, and moving without a press does nothing" {
+  tab = open_game()
+  point_at(tab, 50.0, 50.0)
+  expect verdict(tab) == first_verdict
+  drag_between(tab, (0.0, 0.0), (40.0, 20.0))
+  point_at(tab, -50.0, 0.0)
+  expect verdict(tab) == "6 corners stick out, the worst by 24.7 mm"
+}
+
+test "Spin turns the meal by the angle that the pointer sweeps" {
+  tab = open_game()
+  tab.click("Spin")
+  drag_between(tab, (2.0, 0.0), (-2.0, 2.0))
+  expect verdict(tab) == first_verdict
+  drag_between(tab, (60.0, 0.0), (60.0, -60.0))
+  expect verdict(tab) == "8 corners stick out, the worst by 36.9 mm"
+}
+
+test "the wheel spins the meal" {
+  tab = open_game()
+  tab.scroll_by(stage, 0.0, 1000.0)
+  expect verdict(tab) == "8 corners stick out, the worst by 35.8 mm"
+}
+
+const after_nudge = "8 corners stick out, the worst by 46.7 mm"
+
+test "Nudge slides the meal, and so does a drag with Shift" {
+  tab = open_game()
+  tab.key_down("shift")
+  drag_between(tab, (0.0, 0.0), (-12.0, 20.0))
+  tab.key_up("shift")
+  expect verdict(tab) == after_nudge
+  tab.click("Nudge")
+  drag_between(tab, (0.0, 0.0), (12.0, -20.0))
+  expect verdict(tab) == first_verdict
+}
+
+test "two fingers slide the meal" {
+  tab = open_game()
+  for finger in 1..=2 {
+    (left, top) = pixel_of(tab, 30.0 * F64(finger), 0.0)
+    tab.finger_down(stage, left, top, finger: finger)
+  }
+
+  for finger in 1..=2 {
+    (left, top) = pixel_of(tab, 30.0 * F64(finger) - 12.0, 20.0)
+    tab.finger_move(stage, left, top, finger: finger)
+  }
+
+  expect verdict(tab) == after_nudge
+}
