@@ -9,6 +9,7 @@
   --water: radial-gradient(ellipse at 50% 30%, #12345a, #081631 55%, #050b1c);
   --hairline: 1px solid rgb(130 180 255 / 0.14);
   --glow: #8ff0ff;
+  --fits: #6dffb8;
 }
 
 body, main { background: var(--abyss) }
@@ -16,7 +17,11 @@ h2 { font-family: var(--font-heading) }
 
 main {
   display: grid;
-  grid-template: "header" auto "tank" minmax(0, 1fr) "controls" auto / minmax(0, 1fr);
+  grid-template:
+    "header belly" auto
+    "tank belly" minmax(0, 1fr)
+    "controls belly" auto
+    / minmax(0, 1fr) clamp(20rem, 31vw, 34rem);
   height: 100dvh;
   min-height: 36rem;
 }
@@ -40,21 +45,32 @@ h1 em { color: var(--glow); font-size: 1.3em; font-weight: 700 }
 #stage { display: block; width: 100%; height: 100%; cursor: grab; touch-action: none }
 #stage.held { cursor: grabbing }
 
-.verdict {
+.outcome {
   position: absolute;
-  inset: auto 0 0.75rem;
-  width: fit-content;
-  margin: 0 auto;
-  padding: 0.4rem 1rem;
-  border-radius: 2rem;
-  background: rgb(4 8 20 / 0.85);
-  color: #ffb3c0;
-  font-size: 1rem;
-  font-variant-numeric: tabular-nums;
+  inset: auto 0.5rem 0.75rem;
+  display: flex;
+  flex-wrap: wrap;
+  align-items: center;
+  justify-content: center;
+  gap: 0.5rem 0.75rem;
   pointer-events: none;
 }
 
-.verdict.fits { color: #6dffb8 }
+.outcome button { min-height: 2.75rem; padding-inline: 1.4rem; border-radius: 2rem; font-size: 1rem; pointer-events: auto }
+
+.verdict {
+  margin: 0;
+  padding: 0.4rem 1.1rem;
+  border-radius: 2rem;
+  background: rgb(4 8 20 / 0.85);
+  color: var(--fits);
+  font-size: 1rem;
+  font-variant-numeric: tabular-nums;
+  text-align: center;
+}
+
+.verdict.stuck { color: #ffb3c0 }
+.verdict.reporting { font-family: var(--font-heading); font-size: 1.35rem }
 
 .controls {
   grid-area: controls;
@@ -65,3 +81,21 @@ h1 em { color: var(--glow); font-size: 1.3em; font-weight: 700 }
   padding: 0.6rem 0.75rem;
   border-top: var(--hairline);
 }
+
+aside {
+  grid-area: belly;
+  display: flex;
+  flex-direction: column;
+  min-height: 0;
+  border-left: var(--hairline);
+}
+
+aside > header { display: flex; align-items: baseline; justify-content: space-between; padding: 0.75rem 1rem 0.4rem }
+aside h2 { margin: 0; font-size: 1.3rem }
+aside > p { margin: 0; padding: 0 1rem 1rem }
+.tally { margin: 0; color: var(--glow) }
+
+.swallowed { margin: 0; padding: 0 1rem 0.5rem; overflow-y: auto; list-style: none }
+.swallowed li { display: flex; align-items: center; gap: 0.6rem; min-height: 2.1rem; border-top: var(--hairline) }
+.clearance { margin-left: auto; color: var(--muted-foreground); white-space: nowrap }
+.clearance b { color: var(--fits); font-variant-numeric: tabular-nums; font-weight: 600 }

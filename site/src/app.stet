@@ -1,15 +1,19 @@
 // A puzzle in which the player tumbles a solid until it fits through a fish's mouth.
 import widgets/tooltips
+import ./belly_panel { BellyPanel }
 import ./game
 import ./hand
 import ./keys
 import ./stage { Stage }
-import ./wording
+import ./verdict { Verdict }
 
-live verdict = if game.flagged.is_empty() {
-  "It fits!"
-} else {
-  wording.sticking_out(game.flagged.size, game.overhang)
+// The fish waits for a meal to be let go and to come to rest, so it never snatches one mid-move.
+task swallow_what_fits {
+  run while game.can_swallow and not hand.is_holding
+  restart on game.held
+
+  await sleep(500ms)
+  game.swallow()
 }
 
 view Page() {
@@ -21,9 +25,10 @@ view Page() {
         <p>"{game.meal.solid().span().to_fixed(0)} mm from end to end"</p>
       </hgroup>
       <Stage/>
-      <p role="status" class="verdict" class.fits={game.flagged.is_empty()}>{@verdict}</p>
+      <Verdict/>
     </section>
     <div class="controls"><hand.Tools/></div>
+    <BellyPanel/>
     <tooltips.Tooltips/>
   </main>
 }

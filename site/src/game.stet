@@ -1,13 +1,77 @@
 // The state of play.
+import storage
+import ./rules/belly { Belly, Swallowed }
 import ./rules/fit
 import ./rules/meals { Meal }
 import ./rules/pose { Vec2, Vec3 }
 
-pub var meal = Meal.tea_crate
+pub type Phase = aiming | gulping | reporting | full
+
+const gulp_milliseconds = 2400.0
+
+live saved = storage.slot("belly", Belly(), on.outside_change: catch_up())
+pub live eaten = @saved.value
+
+pub var meal = @eaten.next_uneaten(:tea_crate) else Meal.tea_crate
 pub var held = @meal.first_pose()
+pub var phase: Phase = if @eaten.has(@meal) { :full } else { :aiming }
+
+// How far the meal has gone down, from 0 to 1.
+pub var gulp = 0.0
 
 pub live flagged = fit.flagged(@meal.solid().corners, @held)
 pub live overhang = fit.overhang(@meal.solid().corners, @held)
+pub live can_swallow = @phase == :aiming and @meal.fits(@held)
 
-pub fn turn(radians: Vec3) { @held = @held.turned(radians) }
-pub fn nudge(millimeters: Vec2) { @held = @held.nudged(millimeters) }
+// The belly's entry for the meal that has just gone down.
+pub live just_eaten = @eaten.contents.first_where(item => item.meal == @meal)
+
+pub fn turn(radians: Vec3) {
+  if @phase == :aiming { @held = @held.turned(radians) }
+}
+
+pub fn nudge(millimeters: Vec2) {
+  if @phase == :aiming { @held = @held.nudged(millimeters) }
+}
+
+// Serves this meal, or if it has been eaten, the next that hasn't.
+pub fn serve(wanted: Meal) {
+  next = @eaten.next_uneaten(wanted) else {
+    @phase = :full
+    return
+  }
+
+  @meal = next
+  @held = next.first_pose()
+  @phase = :aiming
+  @gulp = 0.0
+}
+
+// The meal is saved before it starts to slide, so that closing the page halfway doesn't lose it.
+pub fn swallow() {
+  item = Swallowed { meal: @meal, pose: @held }
+  if @saved.change(it => it.swallow(item)) { @phase = :gulping } else { serve(@meal) }
+}
+
+task slide_down {
+  run while @phase == :gulping
+
+  start = await Window.next_frame()
+  while @gulp < 1.0 {
+    now = await Window.next_frame()
+    @gulp = min((now - start) / gulp_milliseconds, 1.0)
+  }
+
+  @phase = :reporting
+}
+
+// Another tab has fed the fish or emptied it, which may leave this one holding the wrong meal.
+fn catch_up() {
+  is_stale = match @phase {
+    :aiming => @eaten.has(@meal)
+    :gulping | :reporting => not @eaten.has(@meal)
+    :full => true
+  }
+
+  if is_stale { serve(@meal) }
+}

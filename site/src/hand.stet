@@ -25,6 +25,14 @@ pub live is_holding = @pointers.count() > 0
 pub fn press(event: PointerEvent) { @pointers.press(event) }
 pub fn release(event: PointerEvent) { @pointers.cancel(event) }
 
+// A button that's let go in another window may never be reported.
+task release_on_leaving {
+  loop {
+    await Window.wait_for(["blur"])
+    @pointers = gestures.Pointers.new()
+  }
+}
+
 // `zoom` is how many pixels a millimeter covers.
 pub fn drag(event: PointerEvent, zoom: F64) {
   motion = @pointers.move(event) else return

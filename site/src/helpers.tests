@@ -1,6 +1,9 @@
 // Steps that the page tests share. The figures that those tests expect were worked out apart from
 // this program, with Rodrigues' rotation formula and by measuring to points along each lip.
-import test_tabs { BrowserTab, TestColor, css, open_tab, wait }
+import json
+import test_tabs { BrowserTab, TestColor, css, open_blank_tab, open_tab, wait }
+import ./rules/belly { Belly, Swallowed }
+import ./rules/meals { Meal, stored_pose }
 
 pub const stage = css("#stage")
 
@@ -12,6 +15,23 @@ pub fn open_game() -> BrowserTab {
   tab
 }
 
+// Opens a game in which these meals have already been eaten.
+pub fn open_after(menu: [Meal]) -> BrowserTab {
+  var eaten = Belly()
+  for meal in menu {
+    _ = eaten.swallow(Swallowed { meal, pose: stored_pose(meal) })
+  }
+
+  tab = open_blank_tab()
+  tab.store(:local, "belly", json.encode(eaten))
+  tab.visit("/")
+  tab.set_frame_rate(10)
+  wait(200ms)
+  tab
+}
+
+pub fn served(tab: BrowserTab) -> Text { tab.texts(css(".tank h2")).join("") }
+pub fn belly_list(tab: BrowserTab) -> List<Text> { tab.texts(css(".swallowed .title")) }
 pub fn verdict(tab: BrowserTab) -> Text { tab.texts(css(".verdict")).join("") }
 
 pub const first_verdict = "8 corners stick out, the worst by 39.6 mm"
@@ -24,6 +44,12 @@ pub fn press_times(tab: BrowserTab, key: Str, times: Int) {
 pub fn turn_crate_end_on(tab: BrowserTab) {
   press_times(tab, "up", 7)
   press_times(tab, "right", 10)
+}
+
+// This leaves the crate 0.5 mm inside that lip.
+pub fn fit_crate(tab: BrowserTab) {
+  turn_crate_end_on(tab)
+  press_times(tab, "s", 2)
 }
 
 // Where on the stage a place is, if it's given in millimeters from the middle of the mouth.

@@ -1,4 +1,5 @@
 // How measurements are put to the player.
+import ./rules/belly { Swallowed }
 
 // A length that would round to zero is spelled out, so that nothing sticks out by "0.0 mm".
 pub fn millimeters(length: F64) -> Text {
@@ -15,3 +16,5 @@ pub fn sticking_out(corners: Int, overhang: F64) -> Text {
 
 expect sticking_out(1, 2.0) == "1 corner sticks out, by 2.0 mm"
 expect sticking_out(3, 12.5) == "3 corners stick out, the worst by 12.5 mm"
+
+pub fn clearance(item: Swallowed) -> Text { millimeters(F64(item.clearance().width) / 100.0) }

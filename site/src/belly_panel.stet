@@ -1,0 +1,32 @@
+// The list of what the fish has eaten.
+import ./game
+import ./rules/meals { Meal }
+import ./wording
+
+pub view BellyPanel() {
+  live contents = game.eaten.contents
+
+  <aside aria-label="The belly">
+    <header>
+      <h2>"In the belly"</h2>
+      <p class="tally">
+        "{@contents.size} of {Meal.all.size} meals · {game.eaten.liters().to_fixed(2)} liters"
+      </p>
+    </header>
+    if @contents.is_empty() {
+      <p class="muted">
+        "Nothing yet. The black swallower lives in the deep sea, where meals are rare, so it "
+        "doesn't turn one down just for being bigger than it is."
+      </p>
+    } else {
+      <ol class="swallowed">
+        for item in @contents {
+          <li>
+            <span class="title">{item.meal.title}</span>
+            <span class="clearance"><b>{wording.clearance(item)}</b>" to spare"</span>
+          </li>
+        }
+      </ol>
+    }
+  </aside>
+}
