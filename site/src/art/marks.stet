@@ -9,6 +9,7 @@ import ./facets { Facet, draw_facets }
 
 const flag_color = "#ff4060"
 const fit_color = "#6dffb8"
+const gap_color = "#ffe066"
 
 pub fn draw_against_lips(pen: Pen, meal: [Facet], flags: [Vec2], pixel: F64) {
   color = if flags.is_empty() { fit_color } else { "#e4f8ff" }
@@ -62,4 +63,17 @@ fn draw_flag(pen: Pen, corner: Vec2, pixel: F64) {
   circle(pen, corner, 5.5 * pixel)
   stroke(pen, "white", 2.5 * pixel)
   fill(pen, flag_color)
+}
+
+// A trace of the outline that went through, with a ring around the place where it came closest.
+pub fn draw_trace(pen: Pen, meal: [Facet], corner: Vec2, pixel: F64) {
+  silhouette(pen, meal)
+  stroke(pen, fit_color, 2.0 * pixel)
+  fill(pen, "#10221f")
+
+  on_lip = mouth.nearest_on_lips(corner)
+  line(pen, corner, on_lip)
+  stroke(pen, gap_color, 3.0 * pixel)
+  circle(pen, corner.mix(on_lip, 0.5), (corner - on_lip).length() / 2.0 + 13.0 * pixel)
+  stroke(pen, gap_color, 2.0 * pixel)
 }
