@@ -90,6 +90,8 @@ aside {
   border-left: var(--hairline);
 }
 
+.side-view { display: block; flex: none; width: 100%; height: 38%; background: var(--water) }
+
 aside > header { display: flex; align-items: baseline; justify-content: space-between; padding: 0.75rem 1rem 0.4rem }
 aside h2 { margin: 0; font-size: 1.3rem }
 aside > p { margin: 0; padding: 0 1rem 1rem }

@@ -1,12 +1,14 @@
 // The list of what the fish has eaten.
 import ./game
 import ./rules/meals { Meal }
+import ./side_view { SideView }
 import ./wording
 
 pub view BellyPanel() {
   live contents = game.eaten.contents
 
   <aside aria-label="The belly">
+    <SideView/>
     <header>
       <h2>"In the belly"</h2>
       <p class="tally">

@@ -51,7 +51,7 @@ fn tool_for(event: PointerEvent, motion: Motion) -> Tool {
 
 // A meal's nearest tip keeps pace with the pointer, so a long one turns more gently.
 fn tumble(moved: Vec2) {
-  game.turn(vec3(-moved.y, moved.x, 0.0) / (game.meal.solid().span() / 2.0))
+  game.turn(vec3(-moved.y, moved.x, 0.0) / game.meal.solid().reach)
 }
 
 fn spin(from: Vec2, to: Vec2) {

@@ -1,7 +1,8 @@
 // The head-on view, where the player holds a meal up to the mouth.
 import browser
 import vectors { vec2 }
-import ./art/brush { Pen, Sheet, ease }
+import ./art/brush { Pen, ease }
+import ./art/camera { Camera }
 import ./art/face { Expression, draw_face }
 import ./art/facets { Facet, draw_facets, facets_of }
 import ./art/marks
@@ -10,50 +11,45 @@ import ./game
 import ./hand
 import ./rules/pose { Vec2 }
 
-// Pixels to a millimeter. It's none until the first frame.
-var zoom: F64? = none
+// This is none until the first frame.
+var last_shot: Camera? = none
 
 fn animate(canvas: HTMLCanvasElement) {
   var last_frame = 0.0
   loop {
-    now = await Window.next_frame()
+    seconds = (await Window.next_frame()) / 1000.0
     sheet = brush.fresh_sheet(canvas) else continue
-    wanted = zoom_to_fit(sheet.size)
-    eased = wanted + ((@zoom else wanted) - wanted) * ((last_frame - now) / 250.0).exp()
-    @zoom = eased
-    last_frame = now
-    draw(sheet, eased, now / 1000.0)
+    shot = wanted_shot(sheet.size).approached_from(@last_shot, seconds - last_frame)
+    @last_shot = shot
+    last_frame = seconds
+
+    sea.draw_snow(sheet, seconds)
+    sheet.look_through(shot)
+    draw(sheet.pen, 1.0 / shot.zoom, seconds)
   }
 }
 
-// The view always takes in the fish's face, and backs away for a meal that needs more room.
-fn zoom_to_fit(size: Vec2) -> F64 {
+// The view is centered on the mouth and takes in the face. It backs away if a meal needs more room.
+fn wanted_shot(pixels: Vec2) -> Camera {
   var reach = vec2(88.0, 100.0)
   for corner in game.meal.solid().corners {
     reach = reach.max(game.held.project(corner).vector().abs() * 1.08)
   }
 
-  min(size.x / reach.x, size.y / reach.y) / 2.0
+  Camera.framing([-reach, reach], 0.0, pixels)
 }
 
-fn draw(sheet: Sheet, scale: F64, seconds: F64) {
-  sea.draw_snow(sheet, seconds)
-  sheet.look_at(vec2(0.0, 0.0), scale)
-  draw_face(sheet.pen, expression(seconds))
+fn draw(pen: Pen, pixel: F64, seconds: F64) {
+  draw_face(pen, expression(seconds))
   facets = facets_of(game.meal.solid(), game.held.turn.rotation(), game.held.offset())
   match game.phase {
     :aiming => {
       flags = game.flagged.map(corner => game.held.project(corner).vector())
-      marks.draw_against_lips(sheet.pen, facets, flags, 1.0 / scale)
+      marks.draw_against_lips(pen, facets, flags, pixel)
     }
-    :gulping => draw_receding(sheet.pen, facets, 1.0 / scale)
+    :gulping => draw_receding(pen, facets, pixel)
     :reporting => if game.just_eaten is some(item) {
-      marks.draw_trace(
-        sheet.pen,
-        facets,
-        item.pose.project(item.clearance().corner).vector(),
-        1.0 / scale,
-      )
+      marks.draw_trace(pen, facets, item.pose.project(item.clearance().corner).vector(), pixel)
     }
     :full => return
   }
@@ -89,7 +85,7 @@ pub view Stage() {
     aria-label="{game.meal.title}, seen head-on against the fish's mouth"
     on.mount={await animate(element)}
     on.pointerdown={if event.button == 0 { hand.press(event) }}
-    on.pointermove={if @zoom is some(zoom) { hand.drag(event, zoom) }}
+    on.pointermove={if @last_shot is some(shot) { hand.drag(event, shot.zoom) }}
     on.pointerup={hand.release(event)}
     on.pointercancel={hand.release(event)}
     on.wheel={hand.roll_wheel(event)}

@@ -56,3 +56,8 @@ pub fn draw_tooth(pen: Pen, root: Vec2, along: Vec2, tip: Vec2) {
   polygon(pen, [root - along, tip, root + along])
   fill(pen, "rgb(222 238 245 / 0.88)")
 }
+
+// A pulse of light runs along each row of pores.
+pub fn pore_color(index: Int, seconds: F64) -> Text {
+  "rgb(143 240 255 / {0.4 + 0.3 * (seconds * 1.6 - F64(index)).sin()})"
+}

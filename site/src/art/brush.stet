@@ -2,6 +2,7 @@
 import browser
 import math { tau }
 import vectors { vec2 }
+import ./camera { Camera }
 import ../rules/pose { Vec2 }
 
 pub type Pen = CanvasRenderingContext2D
@@ -27,11 +28,10 @@ pub fn fresh_sheet(canvas: HTMLCanvasElement) -> Sheet? {
   Sheet { pen, size }
 }
 
-// Puts `center` in the middle of the sheet, at `zoom` pixels to a millimeter.
-pub fn Sheet.look_at(self, center: Vec2, zoom: F64) {
+pub fn Sheet.look_through(self, shot: Camera) {
   @pen.translate(@size.x / 2.0, @size.y / 2.0)
-  @pen.scale(zoom, -zoom)
-  @pen.translate(-center.x, -center.y)
+  @pen.scale(shot.zoom, -shot.zoom)
+  @pen.translate(-shot.center.x, -shot.center.y)
 }
 
 // Adds a polygon to the current path.

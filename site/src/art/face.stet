@@ -9,8 +9,8 @@ import ./brush { Pen, blob, circle, fill, fill_radial, points_of, polygon, strok
 pub data Expression {
   seconds: F64,
   looking_at: Vec2,
-  teeth: F64,  // This goes from 0, when they're folded flat, to 1.
-  grin: F64,  // This goes from 0, when the mouth is open, to 1.
+  teeth: F64,   // This goes from 0, when they're folded flat, to 1.
+  grin: F64,    // This goes from 0, when the mouth is open, to 1.
   liters: F64,  // This is how much the belly holds.
 }
 
@@ -81,7 +81,7 @@ fn draw_fins(pen: Pen, seconds: F64) {
 fn draw_pores(pen: Pen, side: F64, seconds: F64) {
   for i, pore in pores {
     circle(pen, vec2(side * pore.x, pore.y), 1.1)
-    fill(pen, "rgb(143 240 255 / {0.4 + 0.3 * (seconds * 1.6 - F64(i)).sin()})")
+    fill(pen, anatomy.pore_color(i, seconds))
   }
 }
 

@@ -6,7 +6,12 @@ import ./pose { Coordinate, Corner, Vec3 }
 // order to paint them in from any direction.
 type Layers = one(Block) | split(normal: Vec3, below: Layers, above: Layers)
 
-pub type Solid { pub readonly corners: List<Corner>, pub readonly liters: F64, layers: Layers }
+pub type Solid {
+  pub readonly corners: List<Corner>,
+  pub readonly liters: F64,
+  pub readonly reach: F64,  // This is how far the farthest corner is from the middle.
+  layers: Layers,
+}
 
 pub fn Solid.new(blocks: [Block]) -> Solid {
   var corners = List<Corner>()
@@ -14,7 +19,9 @@ pub fn Solid.new(blocks: [Block]) -> Solid {
     if not corners.has(corner) { corners.push(corner) }
   }
 
-  Solid { corners, liters: blocks.sum(piece => piece.volume()) / 1e6, layers: layer(blocks) }
+  liters = blocks.sum(piece => piece.volume()) / 1e6
+  reach = corners.map(corner => corner.vector().length()).max() else panic("a solid has corners")
+  Solid { corners, liters, reach, layers: layer(blocks) }
 }
 
 fn layer(blocks: [Block]) -> Layers {

@@ -1,0 +1,18 @@
+import ../rules/meals { stored_pose }
+
+test "a meal starts outside, and goes dead straight while it's between the lips" (meal: Meal) {
+  start = place(meal, stored_pose(meal), 0, 0.0)
+  expect start.corners().all(corner => corner.x < 0.0)
+  for step in 0..=100 {
+    now = place(meal, stored_pose(meal), 0, F64(step) / 100.0)
+    if now.corners().any(corner => corner.x <= 0.0) {
+      expect step < 100 and now.rotation == start.rotation and now.center.y == start.center.y
+    }
+  }
+}
+
+test "the end that faces the player goes in last" {
+  // Unturned, the cheese has its point away from the player, 90 mm from its middle.
+  cheese = place(:cheese, Pose {}, 0, 0.0)
+  expect (cheese.corners()[0].x - cheese.center.x).is_near(90.0, 1e-9)
+}

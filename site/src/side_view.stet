@@ -1,0 +1,49 @@
+// The view from the side, where a meal is seen to slide in and stretch the belly.
+import browser
+import ./art/brush
+import ./art/camera { Camera }
+import ./art/profile
+import ./art/sea
+import ./art/stomach { Placed, place }
+import ./game
+
+live placed: List<Placed> = place_meals()
+live skin = stomach.skin_around(@placed)
+live everything = profile.extremes + @skin + @placed.flat_map(it => it.corners())
+
+fn place_meals() -> List<Placed> {
+  var all = List<Placed>()
+  for berth, item in game.eaten.contents {
+    is_moving = game.phase == :gulping and item.meal == game.meal
+    all.push(place(item.meal, item.pose, berth, if is_moving { game.gulp } else { 1.0 }))
+  }
+
+  if not game.eaten.has(game.meal) { all.push(place(game.meal, game.held, all.size, 0.0)) }
+  all
+}
+
+fn animate(canvas: HTMLCanvasElement) {
+  var previous: Camera? = none, last_frame = 0.0
+  loop {
+    seconds = (await Window.next_frame()) / 1000.0
+    sheet = brush.fresh_sheet(canvas) else continue
+    shot =
+      Camera.framing(@everything, 20.0, sheet.size).approached_from(previous, seconds - last_frame)
+    previous = shot
+    last_frame = seconds
+
+    sea.draw_snow(sheet, seconds)
+    sheet.look_through(shot)
+    grin = if game.phase == :full { 1.0 } else { brush.ease(game.gulp, 0.5, 0.58) }
+    profile.draw_profile(sheet.pen, @placed, @skin, grin, seconds)
+  }
+}
+
+pub view SideView() {
+  <canvas
+    class="side-view"
+    role="img"
+    aria-label="The fish from the side, with {game.eaten.contents.size.with_noun("meal", "meals")} in its belly"
+    on.mount={await animate(element)}
+  ></canvas>
+}
