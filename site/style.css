@@ -21,6 +21,7 @@ main {
     "header belly" auto
     "tank belly" minmax(0, 1fr)
     "controls belly" auto
+    "meals belly" auto
     / minmax(0, 1fr) clamp(20rem, 31vw, 34rem);
   height: 100dvh;
   min-height: 36rem;
@@ -82,6 +83,21 @@ h1 em { color: var(--glow); font-size: 1.3em; font-weight: 700 }
   border-top: var(--hairline);
 }
 
+.meals {
+  grid-area: meals;
+  display: grid;
+  grid-template-columns: repeat(12, minmax(0, 1fr));
+  gap: 0.3rem;
+  padding: 0 0.75rem 0.6rem;
+}
+
+.meals button { display: flex; justify-content: center; padding: 0.25rem 0; border: var(--hairline); border-radius: var(--radius); background: #0a1530 }
+.meals button:enabled:hover { background: #14264e }
+.meals button[aria-pressed="true"] { border-color: var(--glow); background: #14264e }
+.meals button.eaten { border-style: dashed; background: none; opacity: 1 }
+.eaten .thumbnail { filter: grayscale(1); opacity: 0.2 }
+.thumbnail { flex: none; width: 2.75rem; height: 2.4rem }
+
 aside {
   grid-area: belly;
   display: flex;
@@ -99,5 +115,6 @@ aside > p { margin: 0; padding: 0 1rem 1rem }
 
 .swallowed { margin: 0; padding: 0 1rem 0.5rem; overflow-y: auto; list-style: none }
 .swallowed li { display: flex; align-items: center; gap: 0.6rem; min-height: 2.1rem; border-top: var(--hairline) }
+.swallowed .thumbnail { width: 2rem; height: 1.7rem }
 .clearance { margin-left: auto; color: var(--muted-foreground); white-space: nowrap }
 .clearance b { color: var(--fits); font-variant-numeric: tabular-nums; font-weight: 600 }

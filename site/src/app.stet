@@ -4,6 +4,7 @@ import ./belly_panel { BellyPanel }
 import ./game
 import ./hand
 import ./keys
+import ./menu { Menu }
 import ./stage { Stage }
 import ./verdict { Verdict }
 
@@ -28,6 +29,7 @@ view Page() {
       <Verdict/>
     </section>
     <div class="controls"><hand.Tools/></div>
+    <Menu/>
     <BellyPanel/>
     <tooltips.Tooltips/>
   </main>

@@ -2,6 +2,7 @@
 import ./game
 import ./rules/meals { Meal }
 import ./side_view { SideView }
+import ./thumbnail { Thumbnail }
 import ./wording
 
 pub view BellyPanel() {
@@ -24,6 +25,7 @@ pub view BellyPanel() {
       <ol class="swallowed">
         for item in @contents {
           <li>
+            <Thumbnail meal={item.meal}/>
             <span class="title">{item.meal.title}</span>
             <span class="clearance"><b>{wording.clearance(item)}</b>" to spare"</span>
           </li>

@@ -1,0 +1,31 @@
+import test_tabs { css, wait }
+import ./helpers {
+  belly_list, fit_crate, open_after, open_game, served, turn_crate_end_on, verdict,
+}
+
+with test_tabs
+
+test "any meal can be served, unless it has been eaten" {
+  tab = open_after([:sofa])
+  expect tab.is_disabled("Serve Sofa") and tab.count(css(".meals :disabled")) == 1
+  tab.click("Serve Grand piano")
+  expect served(tab) == "Grand piano"
+  expect tab.name_of(css(".meals [aria-pressed=true]")) == "Serve Grand piano"
+}
+
+test "picking the meal that's already out keeps the player's work" {
+  tab = open_game()
+  turn_crate_end_on(tab)
+  tab.click("Serve Tea crate")
+  expect verdict(tab) == "1 corner sticks out, by 3.2 mm"
+}
+
+test "a meal that's picked during a gulp isn't swallowed along with it" {
+  tab = open_game()
+  fit_crate(tab)
+  wait(1s)
+  tab.click("Serve Anchor")
+  wait(3s)
+  expect belly_list(tab) == ["Tea crate"] and served(tab) == "Anchor"
+  expect verdict(tab).contains("corners stick out")
+}
