@@ -33,7 +33,7 @@ fn animate(canvas: HTMLCanvasElement) {
 fn wanted_shot(pixels: Vec2) -> Camera {
   var reach = vec2(88.0, 100.0)
   for corner in game.meal.solid().corners {
-    reach = reach.max(game.held.project(corner).vector().abs() * 1.08)
+    reach = reach.max(game.held.project(corner).vector().abs() * 1.2)
   }
 
   Camera.framing([-reach, reach], 0.0, pixels)

@@ -1,10 +1,10 @@
 // A small picture of a meal.
+import browser
+import vectors { vec2 }
 import ./art/brush
 import ./art/camera { Camera }
 import ./art/facets { draw_facets, facets_of }
 import ./rules/meals { Meal }
-import browser
-import vectors { vec2 }
 
 fn draw(canvas: HTMLCanvasElement, meal: Meal) {
   sheet = brush.fresh_sheet(canvas) else return

@@ -1,5 +1,6 @@
 // Draws a solid with flat shading, and with no perspective, so that its outline is the true one.
 import vectors { vec3 }
+import ./finishes { draw_finish }
 import ../rules/block { Material }
 import ../rules/pose { Rotation, Vec2, Vec3 }
 import ../rules/solid { Solid }
@@ -32,6 +33,7 @@ pub fn draw_facets(pen: Pen, all: [Facet], edge_width: F64) {
     polygon(pen, facet.points)
     fill(pen, tint(facet.material, light))
     stroke(pen, tint(facet.material, light + 0.3), edge_width)
+    draw_finish(pen, facet.material, facet.points)
   }
 }
 

@@ -24,7 +24,8 @@ pub fn draw_against_lips(pen: Pen, meal: [Facet], flags: [Vec2], pixel: F64) {
   polygon(pen, mouth_outline)
   stroke(pen, if flags.is_empty() { "#6dffb840" } else { "#04081460" }, 7.0 * pixel)
   stroke(pen, color, 1.5 * pixel)
-  for flag in flags { draw_tether(pen, flag, pixel) }
+  worst = flags.max_by(flag => (flag - mouth.nearest_on_lips(flag)).length())
+  if worst is some(corner) { draw_tether(pen, corner, pixel) }
   for flag in flags { draw_flag(pen, flag, pixel) }
 }
 
@@ -39,7 +40,7 @@ fn silhouette(pen: Pen, meal: [Facet]) {
 fn draw_hidden_edges(pen: Pen, meal: [Facet], pixel: F64) {
   pen.begin_path()
   for facet in meal { add_polygon(pen, facet.points) }
-  stroke(pen, "rgb(255 255 255 / 0.16)", pixel)
+  stroke(pen, "rgb(255 255 255 / 0.12)", pixel)
 }
 
 fn tint_overhang(pen: Pen, meal: [Facet]) {
@@ -48,19 +49,19 @@ fn tint_overhang(pen: Pen, meal: [Facet]) {
   pen.rect(-500, -500, 1000, 1000)
   pen.clip(:evenodd)
   silhouette(pen, meal)
-  fill(pen, "rgb(150 10 60 / 0.26)")
+  fill(pen, "rgb(150 10 60 / 0.2)")
   pen.restore()
 }
 
 fn draw_tether(pen: Pen, corner: Vec2, pixel: F64) {
   pen.set_line_dash([2.0 * pixel, 4.0 * pixel])
   line(pen, corner, mouth.nearest_on_lips(corner))
-  stroke(pen, "#ffb3c0", 1.2 * pixel)
+  stroke(pen, "#ffe3e8", 1.6 * pixel)
   pen.set_line_dash(List<F64>())
 }
 
 fn draw_flag(pen: Pen, corner: Vec2, pixel: F64) {
-  circle(pen, corner, 5.5 * pixel)
+  circle(pen, corner, 4.5 * pixel)
   stroke(pen, "white", 2.5 * pixel)
   fill(pen, flag_color)
 }

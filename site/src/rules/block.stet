@@ -12,7 +12,7 @@ pub table Material | hue: F64 | saturation: F64 | lightness: F64 {
   sapphire         | 220.0    | 85.0            | 62.0
   iron             | 208.0    | 18.0            | 56.0
   velvet           | 96.0     | 36.0            | 50.0
-  ebony            | 250.0    | 20.0            | 38.0
+  ebony            | 235.0    | 16.0            | 46.0
   ivory            | 45.0     | 45.0            | 86.0
   sandstone        | 36.0     | 42.0            | 70.0
 }
@@ -53,7 +53,13 @@ fn face_through(a: Vec3, b: Vec3, c: Vec3, points: [Vec3]) -> Face? {
   east = a - center
   north = normal.cross(east)
   corners = on_plane.sorted_by(point => north.dot(point - center).atan2(east.dot(point - center)))
-  Face { corners, normal }
+  Face { corners: from_longest_side(corners), normal }
+}
+
+// Starting every face this way lets a pattern, such as a piano's keys, run along it.
+fn from_longest_side(corners: [Vec3]) -> List<Vec3> {
+  orders = List.filled_by(corners.size, i => corners[i..] + corners[..i])
+  orders.max_by(order => (order[1] - order[0]).length()) else panic("a face has corners")
 }
 
 pub fn middle(points: [Vec3]) -> Vec3 {

@@ -64,8 +64,16 @@ const edible: List<Meal> = Meal.all.filter(meal => meal.fits(stored_pose(meal)))
 
 pub proof fn every_stored_pose_fits(meal: Meal) { claim edible.has(meal) }
 
-// A meal arrives askew and nearly broadside, looking as hopeless as it can.
+// A meal arrives askew and nearly broadside, so that it's easy to recognize and looks hopeless.
 pub fn Meal.first_pose(self) -> Pose {
-  side = if Int(self) % 2 == 0 { -1 } else { 1 }
-  Pose { turn: Turn { x: 24, y: 45 * side, z: 2 * side, w: 86 } }
+  turn = match self {
+    :cheese | :sea_chest | :crushed_crate | :great_shard => Turn { x: 24, y: 45, z: 2, w: 86 }
+    :sofa => Turn { x: 14, y: -52, z: -4, w: 84 }
+    :piano => Turn { x: 17, y: -42, z: -4, w: 89 }
+    :anchor | :fluorite => Turn { x: -53, y: 39, z: 6, w: 75 }
+    :amethyst => Turn { x: -40, y: 14, z: -26, w: 85 }
+    else => Turn { x: 24, y: -45, z: -2, w: 86 }
+  }
+
+  Pose { turn }
 }
