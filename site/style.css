@@ -40,8 +40,11 @@ h1 { margin: 0 auto 0 0; font-size: 1.35rem; font-weight: 400 }
 h1 em { color: var(--glow); font-size: 1.3em; font-weight: 700 }
 
 .tank { grid-area: tank; position: relative; background: var(--water) }
-.tank hgroup { position: absolute; top: 1rem; left: 1.25rem; pointer-events: none }
+.tank hgroup { position: absolute; top: 1rem; left: 1.25rem; text-shadow: 0 1px 6px var(--abyss); pointer-events: none }
 .tank h2 { font-size: 1.9rem }
+
+.tank .advice { max-width: 12.5rem; margin-top: 0.6rem; color: #dcecff; font-size: 1rem; line-height: 1.35 }
+.tank .clue { color: #ffe066 }
 
 #stage { display: block; width: 100%; height: 100%; cursor: grab; touch-action: none }
 #stage.held { cursor: grabbing }
@@ -82,6 +85,10 @@ h1 em { color: var(--glow); font-size: 1.3em; font-weight: 700 }
   padding: 0.6rem 0.75rem;
   border-top: var(--hairline);
 }
+
+.hints { display: flex }
+.segmented { background: #0a1530 }
+.controls [aria-pressed="true"] { background: #1c3a6b; color: var(--glow) }
 
 .meals {
   grid-area: meals;

@@ -3,6 +3,7 @@ import widgets/tooltips
 import ./belly_panel { BellyPanel }
 import ./game
 import ./hand
+import ./hints { Advice, HintButtons }
 import ./keys
 import ./menu { Menu }
 import ./stage { Stage }
@@ -23,12 +24,13 @@ view Page() {
     <section class="tank" aria-label="The mouth">
       <hgroup>
         <h2>{game.meal.title}</h2>
-        <p>"{game.meal.solid().span().to_fixed(0)} mm from end to end"</p>
+        <p class="span">"{game.meal.solid().span().to_fixed(0)} mm from end to end"</p>
+        <Advice/>
       </hgroup>
       <Stage/>
       <Verdict/>
     </section>
-    <div class="controls"><hand.Tools/></div>
+    <div class="controls"><hand.Tools/><HintButtons/></div>
     <Menu/>
     <BellyPanel/>
     <tooltips.Tooltips/>

@@ -27,6 +27,7 @@ pub view BellyPanel() {
           <li>
             <Thumbnail meal={item.meal}/>
             <span class="title">{item.meal.title}</span>
+            if item.was_shown { <span class="badge">"shown"</span> }
             <span class="clearance"><b>{wording.clearance(item)}</b>" to spare"</span>
           </li>
         }

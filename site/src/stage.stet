@@ -9,7 +9,8 @@ import ./art/marks
 import ./art/sea
 import ./game
 import ./hand
-import ./rules/pose { Vec2 }
+import ./rules/meals { stored_pose }
+import ./rules/pose { Pose, Vec2 }
 
 // This is none until the first frame.
 var last_shot: Camera? = none
@@ -41,11 +42,14 @@ fn wanted_shot(pixels: Vec2) -> Camera {
 
 fn draw(pen: Pen, pixel: F64, seconds: F64) {
   draw_face(pen, expression(seconds))
-  facets = facets_of(game.meal.solid(), game.held.turn.rotation(), game.held.offset())
+  facets = facets_in(game.held)
   match game.phase {
-    :aiming => {
+    :aiming | :showing => {
       flags = game.flagged.map(corner => game.held.project(corner).vector())
       marks.draw_against_lips(pen, facets, flags, pixel)
+      if game.has_hint {
+        marks.draw_ghost(pen, facets_in(stored_pose(game.meal)), pixel)
+      }
     }
     :gulping => draw_receding(pen, facets, pixel)
     :reporting => if game.just_eaten is some(item) {
@@ -53,6 +57,10 @@ fn draw(pen: Pen, pixel: F64, seconds: F64) {
     }
     :full => return
   }
+}
+
+fn facets_in(held: Pose) -> List<Facet> {
+  facets_of(game.meal.solid(), held.turn.rotation(), held.offset())
 }
 
 fn expression(seconds: F64) -> Expression {

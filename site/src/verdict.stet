@@ -7,6 +7,7 @@ import ./wording
 live message = match game.phase {
   :aiming if game.can_swallow => if hand.is_holding { "It fits! Let go." } else { "It fits!" }
   :aiming => wording.sticking_out(game.flagged.size, game.overhang)
+  :showing => "Like this…"
   :gulping => "Down it goes…"
   :reporting =>
     game.just_eaten.map(item => "Narrowest clearance: {wording.clearance(item)}") else ""

@@ -78,3 +78,10 @@ pub fn draw_trace(pen: Pen, meal: [Facet], corner: Vec2, pixel: F64) {
   circle(pen, corner.mix(on_lip, 0.5), (corner - on_lip).length() / 2.0 + 13.0 * pixel)
   stroke(pen, gap_color, 2.0 * pixel)
 }
+
+// The edges of a pose to aim for.
+pub fn draw_ghost(pen: Pen, meal: [Facet], pixel: F64) {
+  silhouette(pen, meal)
+  fill(pen, "#04081450")
+  stroke(pen, gap_color, 2.0 * pixel)
+}

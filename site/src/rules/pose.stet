@@ -98,3 +98,9 @@ fn whole_offset(millimeters: F64) -> Offset {
 
 // How far the meal's middle is from the mouth's, in millimeters.
 pub fn Pose.offset(self) -> Vec2 { vectors.vec2(F64(@right), F64(@up)) / 100.0 }
+
+// The pose that's this share of the way to another, by the shortest turn.
+pub fn Pose.toward(self, goal: Pose, share: F64) -> Pose {
+  turn = Turn.nearest(@turn.rotation().slerp(goal.turn.rotation(), share))
+  Pose { turn }.nudged(@offset().mix(goal.offset(), share))
+}

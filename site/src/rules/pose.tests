@@ -31,3 +31,10 @@ test "the exact projection agrees with the rotation that meals are drawn with" (
   drawn = pose.turn.rotation().rotate(any_corner.vector()).xy() + pose.offset()
   expect (pose.project(any_corner).vector() - drawn).length() < 1e-9
 }
+
+test "halfway to another pose is half the turn and half the nudge" {
+  // This turn is a quarter of the way round, though it's written as three quarters the other way.
+  halfway = Pose {}.toward(Pose { turn: Turn { z: -1, w: -1 }, up: 1000 }, 0.5)
+  point = halfway.project(Corner { x: 10, y: 10, z: 0 }).vector()
+  expect (point - vec2(0.0, 19.14)).length() < 0.01
+}
