@@ -125,3 +125,10 @@ aside > p { margin: 0; padding: 0 1rem 1rem }
 .swallowed .thumbnail { width: 2rem; height: 1.7rem }
 .clearance { margin-left: auto; color: var(--muted-foreground); white-space: nowrap }
 .clearance b { color: var(--fits); font-variant-numeric: tabular-nums; font-weight: 600 }
+aside > button { flex: none; margin: auto 1rem 0.6rem }
+
+.ending { display: grid; grid-area: tank / tank / meals / meals; grid-template: minmax(0, 1fr) auto / minmax(0, 1fr) }
+.ending .side-view { height: 100%; background: none }
+.ending dl { display: flex; justify-content: space-evenly; gap: 1rem; margin: 0; padding: 0.5rem 1rem 1.25rem; text-align: center }
+.ending dt { color: var(--muted-foreground) }
+.ending dd { margin: 0; color: var(--glow); font-family: var(--font-heading); font-size: clamp(1.2rem, 3vw, 2rem) }

@@ -1,6 +1,8 @@
 // A puzzle in which the player tumbles a solid until it fits through a fish's mouth.
+import widgets/dialog
 import widgets/tooltips
 import ./belly_panel { BellyPanel }
+import ./ending { Ending }
 import ./game
 import ./hand
 import ./hints { Advice, HintButtons }
@@ -8,6 +10,9 @@ import ./keys
 import ./menu { Menu }
 import ./stage { Stage }
 import ./verdict { Verdict }
+
+// The belly is never emptied without the player's yes.
+claim before game.empty_belly() { dialog.confirm returned true }
 
 // The fish waits for a meal to be let go and to come to rest, so it never snatches one mid-move.
 task swallow_what_fits {
@@ -21,18 +26,23 @@ task swallow_what_fits {
 view Page() {
   <main class="dark" on.keydown={keys.press(event)}>
     <header><h1>"Swallow Something " <em>"Bigger"</em></h1></header>
-    <section class="tank" aria-label="The mouth">
-      <hgroup>
-        <h2>{game.meal.title}</h2>
-        <p class="span">"{game.meal.solid().span().to_fixed(0)} mm from end to end"</p>
-        <Advice/>
-      </hgroup>
-      <Stage/>
-      <Verdict/>
-    </section>
-    <div class="controls"><hand.Tools/><HintButtons/></div>
-    <Menu/>
+    if game.phase == :full { <Ending/> } else { <Feeding/> }
     <BellyPanel/>
+    <dialog.ConfirmDialog/>
     <tooltips.Tooltips/>
   </main>
+}
+
+view Feeding() {
+  <section class="tank" aria-label="The mouth">
+    <hgroup>
+      <h2>{game.meal.title}</h2>
+      <p class="span">"{game.meal.solid().span().to_fixed(0)} mm from end to end"</p>
+      <Advice/>
+    </hgroup>
+    <Stage/>
+    <Verdict/>
+  </section>
+  <div class="controls"><hand.Tools/><HintButtons/></div>
+  <Menu/>
 }

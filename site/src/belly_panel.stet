@@ -1,4 +1,5 @@
 // The list of what the fish has eaten.
+import ./ending
 import ./game
 import ./rules/meals { Meal }
 import ./side_view { SideView }
@@ -9,7 +10,8 @@ pub view BellyPanel() {
   live contents = game.eaten.contents
 
   <aside aria-label="The belly">
-    <SideView/>
+    // The ending has a larger picture of its own.
+    if game.phase != :full { <SideView/> }
     <header>
       <h2>"In the belly"</h2>
       <p class="tally">
@@ -32,6 +34,7 @@ pub view BellyPanel() {
           </li>
         }
       </ol>
+      <button class={if game.phase == :full { "primary" } else { "ghost" }} on.click={ending.ask_to_start_over()}>"Start over"</button>
     }
   </aside>
 }

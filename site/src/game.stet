@@ -93,6 +93,11 @@ task slide_down {
   @phase = :reporting
 }
 
+pub fn empty_belly() {
+  @saved.set(Belly())
+  serve(:tea_crate)
+}
+
 // Another tab has fed the fish or emptied it, which may leave this one holding the wrong meal.
 fn catch_up() {
   is_stale = match @phase {

@@ -52,3 +52,5 @@ pub fn Belly.next_uneaten(self, from: Meal) -> Meal? {
 }
 
 pub fn Belly.liters(self) -> F64 { @contents.sum(item => item.meal.solid().liters) }
+
+pub fn Belly.tightest(self) -> Swallowed? { @contents.min_by(item => item.clearance().width) }

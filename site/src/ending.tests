@@ -1,0 +1,49 @@
+import test_tabs { css, wait }
+import ./helpers { belly_list, first_verdict, fit_crate, open_after, open_game, served, verdict }
+import ./rules/meals { Meal }
+
+with test_tabs
+
+test "the last meal leads to the ending, which sums up the feast" {
+  set_time_limit(120s)
+  tab = open_after(Meal.all[1..])
+  tab.set_frame_rate(4)
+  tab.click("Show me")
+  wait(7s)
+  tab.click("Admire the fish")
+  expect tab.texts(css(".ending dt")) == ["Swallowed", "Fitted by you", "Tightest: Grand piano"]
+  expect tab.texts(css(".ending dd")) == ["3.68 liters", "11 of 12", "1.2 mm"]
+  tab.reload()
+  expect served(tab) == "Full." and belly_list(tab).size == 12
+}
+
+test "starting over asks first, and empties the belly for good" {
+  tab = open_after([:tea_crate, :sofa])
+  tab.click("Start over")
+  tab.click("Cancel")
+  expect belly_list(tab) == ["Tea crate", "Sofa"]
+  tab.click("Start over")
+  tab.click("Empty it")
+  expect belly_list(tab).is_empty() and verdict(tab) == first_verdict
+  tab.reload()
+  expect belly_list(tab).is_empty()
+}
+
+test "starting over in mid-gulp puts that meal back too" {
+  tab = open_game()
+  fit_crate(tab)
+  wait(800ms)
+  tab.click("Start over")
+  tab.click("Empty it")
+  wait(3s)
+  expect belly_list(tab).is_empty() and verdict(tab) == first_verdict
+}
+
+test "a tab at the ending starts over when another does" {
+  set_time_limit(120s)
+  (first, second) = (open_after(Meal.all), open_game())
+  second.click("Start over")
+  second.click("Empty it")
+  wait(200ms)
+  expect verdict(first) == first_verdict
+}
