@@ -132,3 +132,8 @@ aside > button { flex: none; margin: auto 1rem 0.6rem }
 .ending dl { display: flex; justify-content: space-evenly; gap: 1rem; margin: 0; padding: 0.5rem 1rem 1.25rem; text-align: center }
 .ending dt { color: var(--muted-foreground) }
 .ending dd { margin: 0; color: var(--glow); font-family: var(--font-heading); font-size: clamp(1.2rem, 3vw, 2rem) }
+
+dialog { border: var(--hairline); background: #0a1530 }
+.help { width: min(38rem, 100vw - 2rem); max-width: none }
+.help h2 { outline: none }
+.help b { color: var(--glow) }

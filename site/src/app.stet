@@ -5,6 +5,7 @@ import ./belly_panel { BellyPanel }
 import ./ending { Ending }
 import ./game
 import ./hand
+import ./help { Help }
 import ./hints { Advice, HintButtons }
 import ./keys
 import ./menu { Menu }
@@ -25,7 +26,10 @@ task swallow_what_fits {
 
 view Page() {
   <main class="dark" on.keydown={keys.press(event)}>
-    <header><h1>"Swallow Something " <em>"Bigger"</em></h1></header>
+    <header>
+      <h1>"Swallow Something " <em>"Bigger"</em></h1>
+      <Help/>
+    </header>
     if game.phase == :full { <Ending/> } else { <Feeding/> }
     <BellyPanel/>
     <dialog.ConfirmDialog/>

@@ -1,5 +1,5 @@
 import test_tabs { css }
-import ./helpers { color_at, open_game }
+import ./helpers { color_at, first_verdict, open_game, verdict }
 
 with test_tabs
 
@@ -10,4 +10,13 @@ test "the first meal is drawn in front of the mouth" {
   expect tab.texts(css(".tank h2, .span")) == ["Tea crate", "165 mm from end to end"]
   wood = color_at(tab, 0.0, 0.0)
   expect wood.r > wood.g > wood.b
+}
+
+test "the help lists the keys, and they leave the meal alone while it's open" {
+  tab = open_game()
+  tab.click("How to play")
+  expect tab.has_text(css("dialog"), "Spin clockwise")
+  tab.press("w")
+  tab.click("Got it")
+  expect tab.count(css("dialog")) == 0 and verdict(tab) == first_verdict
 }

@@ -49,3 +49,8 @@ pub fn press(event: KeyEvent) {
     :nudge_down => game.nudge(vec2(0.0, -distance))
   }
 }
+
+pub view KeyList() {
+  <shortcuts.Sheet commands={commands(:coarse)}/>
+  <p>"Hold Shift with any of these keys for a tenth of the step."</p>
+}

@@ -1,0 +1,29 @@
+// How to play.
+import ./keys
+import icons { Icon }
+import widgets/dialog
+
+pub view Help() {
+  var is_open = false
+
+  <button class="ghost icon" aria-label="How to play" data-tip="How to play" on.click={@is_open = true}>
+    <Icon name={icons.circle_question_mark}/>
+  </button>
+  if @is_open {
+    <dialog.Dialog class="help" aria-label="How to play" on.close={@is_open = false}>
+      <h2 tabindex="-1" autofocus>"How to feed a black swallower"</h2>
+      <p>
+        "Its mouth is 104 mm wide and 77 mm high, and won't stretch. Its belly will. Turn each "
+        "meal until its whole outline is inside the lips, and let go. A red dot marks each corner "
+        "that sticks out, even round the back. Never mind the teeth, which fold flat."
+      </p>
+      <ul>
+        <li><b>"Tumble"</b>" a meal by dragging it."</li>
+        <li><b>"Spin"</b>" it with the wheel, or pick Spin and drag around it."</li>
+        <li><b>"Nudge"</b>" it with Shift or two fingers, or pick Nudge and drag."</li>
+      </ul>
+      <keys.KeyList/>
+      <footer><button class="primary" on.click={@is_open = false}>"Got it"</button></footer>
+    </dialog.Dialog>
+  }
+}
