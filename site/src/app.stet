@@ -9,6 +9,7 @@ import ./help { Help }
 import ./hints { Advice, HintButtons }
 import ./keys
 import ./menu { Menu }
+import ./sound { SoundButton }
 import ./stage { Stage }
 import ./verdict { Verdict }
 
@@ -28,6 +29,7 @@ view Page() {
   <main class="dark" on.keydown={keys.press(event)}>
     <header>
       <h1>"Swallow Something " <em>"Bigger"</em></h1>
+      <SoundButton/>
       <Help/>
     </header>
     if game.phase == :full { <Ending/> } else { <Feeding/> }

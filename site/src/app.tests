@@ -20,3 +20,11 @@ test "the help lists the keys, and they leave the meal alone while it's open" {
   tab.click("Got it")
   expect tab.count(css("dialog")) == 0 and verdict(tab) == first_verdict
 }
+
+test "the sound stays off after a reload" {
+  tab = open_game()
+  expect tab.attribute("Sound", "aria-pressed") == "true"
+  tab.click("Sound")
+  tab.reload()
+  expect tab.attribute("Sound", "aria-pressed") == "false"
+}

@@ -34,7 +34,12 @@ pub view BellyPanel() {
           </li>
         }
       </ol>
-      <button class={if game.phase == :full { "primary" } else { "ghost" }} on.click={ending.ask_to_start_over()}>"Start over"</button>
+      <button
+        class={if game.phase == :full { "primary" } else { "ghost" }}
+        on.click={ending.ask_to_start_over()}
+      >
+        "Start over"
+      </button>
     }
   </aside>
 }

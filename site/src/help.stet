@@ -1,12 +1,17 @@
 // How to play.
-import ./keys
 import icons { Icon }
 import widgets/dialog
+import ./keys
 
 pub view Help() {
   var is_open = false
 
-  <button class="ghost icon" aria-label="How to play" data-tip="How to play" on.click={@is_open = true}>
+  <button
+    class="ghost icon"
+    aria-label="How to play"
+    data-tip="How to play"
+    on.click={@is_open = true}
+  >
     <Icon name={icons.circle_question_mark}/>
   </button>
   if @is_open {
