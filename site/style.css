@@ -42,11 +42,27 @@ h1 { margin: 0 auto 0 0; font-size: 1.35rem; font-weight: 400 }
 h1 em { color: var(--glow); font-size: 1.3em; font-weight: 700 }
 
 .tank { grid-area: tank; position: relative; background: var(--water) }
-.tank hgroup { position: absolute; top: 1rem; left: 1.25rem; text-shadow: 0 1px 6px var(--abyss); pointer-events: none }
+
+.tank hgroup {
+  position: absolute;
+  top: 1rem;
+  left: 1.25rem;
+  text-shadow: 0 1px 6px var(--abyss);
+  pointer-events: none;
+}
+
 .tank h2 { font-size: 1.9rem }
 
-.tank .advice { max-width: 12.5rem; margin-top: 0.6rem; color: #dcecff; font-size: 1rem; line-height: 1.35 }
+.tank .advice {
+  max-width: 12.5rem;
+  margin-top: 0.6rem;
+  color: #dcecff;
+  font-size: 1rem;
+  line-height: 1.35;
+}
+
 .tank .clue { color: #ffe066 }
+.tank:has(.gulping, .reporting) .advice { visibility: hidden }
 
 #stage { display: block; width: 100%; height: 100%; cursor: grab; touch-action: none }
 #stage.held { cursor: grabbing }
@@ -62,7 +78,13 @@ h1 em { color: var(--glow); font-size: 1.3em; font-weight: 700 }
   pointer-events: none;
 }
 
-.outcome button { min-height: 2.75rem; padding-inline: 1.4rem; border-radius: 2rem; font-size: 1rem; pointer-events: auto }
+.outcome button {
+  min-height: 2.75rem;
+  padding-inline: 1.4rem;
+  border-radius: 2rem;
+  font-size: 1rem;
+  pointer-events: auto;
+}
 
 .verdict {
   margin: 0;
@@ -100,7 +122,15 @@ h1 em { color: var(--glow); font-size: 1.3em; font-weight: 700 }
   padding: 0 0.75rem 0.6rem;
 }
 
-.meals button { display: flex; justify-content: center; padding: 0.25rem 0; border: var(--hairline); border-radius: var(--radius); background: #0a1530 }
+.meals button {
+  display: flex;
+  justify-content: center;
+  padding: 0.25rem 0;
+  border: var(--hairline);
+  border-radius: var(--radius);
+  background: #0a1530;
+}
+
 .meals button:enabled:hover { background: #14264e }
 .meals button[aria-pressed="true"] { border-color: var(--glow); background: #14264e }
 .meals button.eaten { border-style: dashed; background: none; opacity: 1 }
@@ -115,27 +145,109 @@ aside {
   border-left: var(--hairline);
 }
 
-.side-view { display: block; flex: none; width: 100%; height: 38%; background: var(--water) }
+.side-view { display: block; flex: none; width: 100%; height: 42%; background: var(--water) }
 
-aside > header { display: flex; align-items: baseline; justify-content: space-between; padding: 0.75rem 1rem 0.4rem }
+aside > header {
+  display: flex;
+  align-items: baseline;
+  justify-content: space-between;
+  padding: 0.75rem 1rem 0.4rem;
+}
+
 aside h2 { margin: 0; font-size: 1.3rem }
 aside > p { margin: 0; padding: 0 1rem 1rem }
 .tally { margin: 0; color: var(--glow) }
 
 .swallowed { margin: 0; padding: 0 1rem 0.5rem; overflow-y: auto; list-style: none }
-.swallowed li { display: flex; align-items: center; gap: 0.6rem; min-height: 2.1rem; border-top: var(--hairline) }
+
+.swallowed li {
+  display: flex;
+  align-items: center;
+  gap: 0.6rem;
+  min-height: 2.1rem;
+  border-top: var(--hairline);
+}
+
 .swallowed .thumbnail { width: 2rem; height: 1.7rem }
 .clearance { margin-left: auto; color: var(--muted-foreground); white-space: nowrap }
 .clearance b { color: var(--fits); font-variant-numeric: tabular-nums; font-weight: 600 }
 aside > button { flex: none; margin: auto 1rem 0.6rem }
 
-.ending { display: grid; grid-area: tank / tank / meals / meals; grid-template: minmax(0, 1fr) auto / minmax(0, 1fr) }
+.ending {
+  display: grid;
+  grid-area: tank / tank / meals / meals;
+  grid-template: minmax(0, 1fr) auto / minmax(0, 1fr);
+}
+
 .ending .side-view { height: 100%; background: none }
-.ending dl { display: flex; justify-content: space-evenly; gap: 1rem; margin: 0; padding: 0.5rem 1rem 1.25rem; text-align: center }
+
+.ending dl {
+  display: flex;
+  justify-content: space-evenly;
+  gap: 1rem;
+  margin: 0;
+  padding: 0.5rem 1rem 1.25rem;
+  text-align: center;
+}
+
 .ending dt { color: var(--muted-foreground) }
-.ending dd { margin: 0; color: var(--glow); font-family: var(--font-heading); font-size: clamp(1.2rem, 3vw, 2rem) }
+
+.ending dd {
+  margin: 0;
+  color: var(--glow);
+  font-family: var(--font-heading);
+  font-size: clamp(1.2rem, 3vw, 2rem);
+}
 
 dialog { border: var(--hairline); background: #0a1530 }
 .help { width: min(38rem, 100vw - 2rem); max-width: none }
 .help h2 { outline: none }
 .help b { color: var(--glow) }
+
+/* On a narrow screen everything is in one column, and no words lie over the meal. */
+@media (width < 56rem) {
+  main {
+    grid-template: "header" "tank" "controls" "meals" "belly" 1fr / minmax(0, 1fr);
+    height: auto;
+    min-height: 100dvh;
+  }
+
+  main > header { padding-left: 1rem }
+  h1 { font-size: 1.15rem }
+
+  .tank hgroup {
+    position: static;
+    display: flex;
+    flex-flow: row wrap;
+    align-items: baseline;
+    justify-content: space-between;
+    gap: 0;
+    padding: 0.6rem 1rem 0;
+  }
+
+  .tank h2 { font-size: 1.35rem }
+
+  .tank .advice {
+    width: 100%;
+    max-width: none;
+    min-height: 2lh;
+    margin-top: 0.1rem;
+    font-size: 0.9rem;
+  }
+
+  #stage { height: clamp(17rem, 100svh - 20rem, 110vw) }
+  .verdict { font-size: 0.9rem }
+  .verdict.reporting { font-size: 1.1rem }
+
+  .controls > * { display: flex; flex: 1 1 18rem }
+  .controls button { flex: 1; min-height: 2.4rem }
+  .meals { grid-template-columns: repeat(6, minmax(0, 1fr)) }
+
+  /* The buttons make way during a gulp, so that the side view is in sight. */
+  main:has(.gulping, .reporting) :is(.controls, .meals) { display: none }
+
+  aside { border-left: none }
+  .side-view { height: min(62vw, 20rem) }
+  .ending { display: block }
+  .ending .side-view { height: 90vw }
+}

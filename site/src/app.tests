@@ -28,3 +28,19 @@ test "the sound stays off after a reload" {
   tab.reload()
   expect tab.attribute("Sound", "aria-pressed") == "false"
 }
+
+test "on a phone, the mouth and its controls fit on the first screen" {
+  tab = open_game()
+  tab.resize(360, 700)
+  tab.click("Serve Amethyst cluster")
+  expect not tab.overflows_horizontally(css("html"))
+  (top, controls) = (tab.bounding_box(css("main")).y, tab.bounding_box(css(".controls")))
+  expect controls.y + controls.height - top <= 700.0
+}
+
+test "random play never panics" {
+  set_time_limit(180s)
+  tab = open_game()
+  tab.set_frame_rate(2)
+  tab.run_random_steps(40)
+}

@@ -28,14 +28,15 @@ fn animate(canvas: HTMLCanvasElement) {
     seconds = (await Window.next_frame()) / 1000.0
     sheet = brush.fresh_sheet(canvas) else continue
     shot =
-      Camera.framing(@everything, 20.0, sheet.size).approached_from(previous, seconds - last_frame)
+      Camera.framing(@everything, 26.0, sheet.size).approached_from(previous, seconds - last_frame)
     previous = shot
     last_frame = seconds
 
-    sea.draw_snow(sheet, seconds)
+    idle = brush.idle_time(seconds)
+    sea.draw_snow(sheet, idle)
     sheet.look_through(shot)
     grin = if game.phase == :full { 1.0 } else { brush.ease(game.gulp, 0.5, 0.58) }
-    profile.draw_profile(sheet.pen, @placed, @skin, grin, seconds)
+    profile.draw_profile(sheet.pen, @placed, @skin, grin, idle)
   }
 }
 

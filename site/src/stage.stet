@@ -24,9 +24,10 @@ fn animate(canvas: HTMLCanvasElement) {
     @last_shot = shot
     last_frame = seconds
 
-    sea.draw_snow(sheet, seconds)
+    idle = brush.idle_time(seconds)
+    sea.draw_snow(sheet, idle)
     sheet.look_through(shot)
-    draw(sheet.pen, 1.0 / shot.zoom, seconds)
+    draw(sheet.pen, 1.0 / shot.zoom, idle)
   }
 }
 

@@ -99,3 +99,8 @@ pub fn ease(value: F64, from: F64, to: F64) -> F64 {
   share = ((value - from) / (to - from)).clamp(0.0, 1.0)
   share * share * (3.0 - 2.0 * share)
 }
+
+// The time for fins and snow, which hold still for someone who has asked for less motion.
+pub fn idle_time(seconds: F64) -> F64 {
+  if Window.matches_media("(prefers-reduced-motion: reduce)") { 0.0 } else { seconds }
+}

@@ -39,9 +39,17 @@ const skin_slack = 15.0
 // The skin is pulled tight over whichever corner reaches farthest in each direction.
 pub fn skin_around(contents: [Placed]) -> List<Vec2> {
   points = empty_stomach + contents.flat_map(it => it.corners()).filter(it => it.x > behind_jaw)
-  List.filled_by(24, i => {
+  taut = List.filled_by(24, i => {
     outward = direction(tau * F64(i) / 24.0)
     farthest = points.max_by(point => point.dot(outward)) else panic("the stomach has points")
     farthest + outward * skin_slack
   })
+
+  List.filled_by(taut.size, i => sag(taut[i], taut[(i + 1) % taut.size])).flat_map(it => it)
+}
+
+// Between two corners, the skin bulges a little.
+fn sag(from: Vec2, to: Vec2) -> List<Vec2> {
+  bulge = (from - to).perpendicular() * 0.055
+  [from, from.mix(to, 0.25) + bulge, from.mix(to, 0.75) + bulge]
 }
