@@ -26,7 +26,7 @@ task swallow_what_fits {
 }
 
 view Page() {
-  <main class="dark" on.keydown={keys.press(event)}>
+  <main class="dark" on.keydown={if game.phase != :full { keys.press(event) }}>
     <header>
       <h1>"Swallow Something " <em>"Bigger"</em></h1>
       <SoundButton/>

@@ -1,5 +1,7 @@
 import test_tabs { css, wait }
-import ./helpers { belly_list, first_verdict, fit_crate, open_after, open_game, served, verdict }
+import ./helpers {
+  belly_list, first_verdict, fit_crate, open_after, open_game, point_at, served, verdict,
+}
 import ./rules/meals { Meal }
 
 with test_tabs
@@ -46,4 +48,21 @@ test "a tab at the ending starts over when another does" {
   second.click("Empty it")
   wait(200ms)
   expect verdict(first) == first_verdict
+}
+
+test "a press that the ending cuts short doesn't hold on to the next game's meal" {
+  set_time_limit(120s)
+  tab = open_after(Meal.all[1..])
+  tab.set_frame_rate(2)
+  fit_crate(tab)
+  wait(5s)
+  point_at(tab, 0.0, 0.0)
+  tab.pointer_down()
+  tab.press_in("Admire the fish", "enter")
+  tab.pointer_up()
+  tab.click("Start over")
+  tab.click("Empty it")
+  fit_crate(tab)
+  wait(1s)
+  expect belly_list(tab) == ["Tea crate"]
 }

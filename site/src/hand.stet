@@ -24,12 +24,13 @@ pub live is_holding = @pointers.count() > 0
 
 pub fn press(event: PointerEvent) { @pointers.press(event) }
 pub fn release(event: PointerEvent) { @pointers.cancel(event) }
+pub fn release_all() { @pointers = gestures.Pointers.new() }
 
 // A button that's let go in another window may never be reported.
 task release_on_leaving {
   loop {
     await Window.wait_for(["blur"])
-    @pointers = gestures.Pointers.new()
+    release_all()
   }
 }
 

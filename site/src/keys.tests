@@ -20,3 +20,11 @@ test "each key moves the meal its own way, and its opposite moves it back" {
     expect verdict(tab) == first_verdict
   }
 }
+
+test "a key that's held down keeps moving the meal" {
+  tab = open_game()
+  tab.key_down("right")
+  for _ in 0..5 { tab.key_repeat("right") }
+  tab.key_up("right")
+  expect verdict(tab) == "6 corners stick out, the worst by 29.9 mm"
+}

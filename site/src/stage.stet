@@ -16,6 +16,9 @@ import ./rules/pose { Pose, Vec2 }
 var last_shot: Camera? = none
 
 fn animate(canvas: HTMLCanvasElement) {
+  // If the last canvas was removed during a press, it never heard that press end.
+  hand.release_all()
+
   var last_frame = 0.0
   loop {
     seconds = (await Window.next_frame()) / 1000.0
