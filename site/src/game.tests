@@ -115,3 +115,16 @@ test "the game goes on when nothing can be saved" {
   tab.press("enter")
   expect belly_list(tab) == ["Tea crate"] and served(tab) == "Wedge of cheese"
 }
+
+test "the fish waits for as long as the player keeps adjusting a fit" {
+  tab = open_game()
+  fit_crate(tab)
+  for _ in 0..4 {
+    wait(300ms)
+    tab.press("shift+s")
+  }
+
+  // Moving down by 0.8 mm widens a gap of 0.52 mm by 12/13 of that.
+  wait(1s)
+  expect tab.texts(css(".clearance")) == ["1.3 mm to spare"]
+}

@@ -70,3 +70,6 @@ pub fn point_at(tab: BrowserTab, x: F64, y: F64) {
   (left, top) = pixel_of(tab, x, y)
   tab.point_at(stage, left, top)
 }
+
+// Nothing but a meal is brown.
+pub fn is_wood(color: TestColor) -> Bool { color.r > color.g > color.b }

@@ -1,24 +1,26 @@
-import test_tabs { BrowserTab, css, wait }
-import ./helpers { fit_crate, open_game }
+import test_tabs { BrowserTab, TestColor, css, wait }
+import ./helpers { fit_crate, is_wood, open_game }
 
 with test_tabs
 
 const picture = css("aside .side-view")
 
-// Whether the crate's brown shows at this share of the picture's width and height. All else is
-// blue.
-fn shows_wood(tab: BrowserTab, across: F64, down: F64) -> Bool {
+// The color at this share of the picture's width and height.
+fn sample(tab: BrowserTab, across: F64, down: F64) -> TestColor {
   box = tab.bounding_box(picture)
-  color = tab.color_at(picture, box.width * across, box.height * down)
-  color.r > color.g > color.b
+  tab.color_at(picture, box.width * across, box.height * down)
 }
 
-test "the side view shows a meal in front of the fish, and then in its belly" {
+fn is_belly(color: TestColor) -> Bool { color.b > color.r > color.g }
+
+test "the side view shows a meal in front of the fish, and then stretching its belly" {
   tab = open_game()
   fit_crate(tab)
   wait(300ms)
-  expect shows_wood(tab, 0.2, 0.6) and not shows_wood(tab, 0.47, 0.7)
+  expect is_wood(sample(tab, 0.2, 0.6)) and not is_wood(sample(tab, 0.47, 0.7))
+  expect not is_belly(sample(tab, 0.55, 0.79))
   wait(4s)
-  expect shows_wood(tab, 0.47, 0.7) and not shows_wood(tab, 0.15, 0.6)
+  expect is_wood(sample(tab, 0.47, 0.7)) and not is_wood(sample(tab, 0.15, 0.6))
+  expect is_belly(sample(tab, 0.55, 0.79))
   expect tab.name_of(picture) == "The fish from the side, with 1 meal in its belly"
 }
