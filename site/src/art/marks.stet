@@ -9,7 +9,7 @@ import ./facets { Facet, draw_facets }
 
 const flag_color = "#ff4060"
 const fit_color = "#6dffb8"
-const gap_color = "#ffe066"
+const guide_color = "#ffe066"
 
 pub fn draw_against_lips(pen: Pen, meal: [Facet], flags: [Vec2], pixel: F64) {
   color = if flags.is_empty() { fit_color } else { "#e4f8ff" }
@@ -74,14 +74,14 @@ pub fn draw_trace(pen: Pen, meal: [Facet], corner: Vec2, pixel: F64) {
 
   on_lip = mouth.nearest_on_lips(corner)
   line(pen, corner, on_lip)
-  stroke(pen, gap_color, 3.0 * pixel)
+  stroke(pen, guide_color, 3.0 * pixel)
   circle(pen, corner.mix(on_lip, 0.5), (corner - on_lip).length() / 2.0 + 13.0 * pixel)
-  stroke(pen, gap_color, 2.0 * pixel)
+  stroke(pen, guide_color, 2.0 * pixel)
 }
 
 // The edges of a pose to aim for.
 pub fn draw_ghost(pen: Pen, meal: [Facet], pixel: F64) {
   silhouette(pen, meal)
   fill(pen, "#04081450")
-  stroke(pen, gap_color, 2.0 * pixel)
+  stroke(pen, guide_color, 2.0 * pixel)
 }
