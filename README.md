@@ -40,8 +40,7 @@ rounding decides whether a meal fits. These are proved, for calls that return:
 - **The corners to flag are the ones that stick out,** and there's at least one unless the meal fits.
 - **Every meal has a stored pose that fits.**
 - **Each swallowed meal is added to the belly's list exactly once.** Swallowing adds it to the end,
-  a refusal changes nothing, and no belly lists a meal twice. A save that breaks these rules isn't
-  loaded.
+  a refusal changes nothing, and no belly lists a meal twice.
 - The clearance is the smallest of the gaps between any corner and any lip, and is negative just
   when the meal doesn't fit.
 - Turning a meal keeps each corner exactly as far from its middle.
@@ -55,7 +54,8 @@ These are only tested:
 - All that's drawn or written: the outline, the lips, the red dots, the stretching belly, the list
   and each figure. Page tests read these back, and compare them with answers worked out separately.
 - That a meal slides in straight, and that each stored pose has over a millimeter to spare.
-- The controls, the wait before a gulp, saving, and two tabs playing at once.
+- The controls, the wait before a gulp, and two tabs playing at once.
+- Saving, and that a save which breaks a rule isn't loaded.
 
 The sounds, and holding the scenery still for reduced motion, have no tests.
 
