@@ -18,7 +18,7 @@ pub fn facets_of(shape: Solid, rotation: Rotation, center: Vec2) -> List<Facet> 
   var found = List<Facet>()
   for piece in shape.blocks_toward(rotation.inverse().rotate(vec3(0.0, 0.0, 1.0))) {
     for face in piece.faces {
-      points = face.corners.map(corner => rotation.rotate(corner).xy() + center)
+      points = face.corners.map(corner => rotation.rotate(corner.vector()).xy() + center)
       found.push(Facet { points, normal: rotation.rotate(face.normal), material: piece.material })
     }
   }

@@ -19,8 +19,20 @@ pub table Material | hue: F64 | saturation: F64 | lightness: F64 {
 
 // The corners go counterclockwise, seen from outside, and the normal is a unit vector that points
 // out.
-pub data Face { corners: List<Vec3>, normal: Vec3 }
-pub data Block { material: Material, corners: List<Corner>, faces: List<Face> }
+pub data Face { corners: List<Corner>, normal: Vec3 }
+
+pub type Block {
+  pub readonly material: Material,
+  pub readonly corners: List<Corner>,
+  pub readonly faces: List<Face>,
+}
+  // The faces have all of the block's corners, and no others.
+  claim every face in @faces {
+    every corner in face.corners { @corners.has(corner) }
+  }
+  claim every corner in @corners {
+    any face in @faces { face.corners.has(corner) }
+  }
 
 // Corners are whole millimeters, so one that's this close to a plane is on it.
 pub const flatness = 1e-7
@@ -31,7 +43,7 @@ pub fn Block.new(material: Material, corners: [Corner]) -> Block {
   for i, a in points {
     for j, b in points[..i] {
       for c in points[..j] {
-        face = face_through(a, b, c, points) else continue
+        face = face_through(a, b, c, corners) else continue
         if not faces.any(known => (known.normal - face.normal).length() < flatness) {
           faces.push(face)
         }
@@ -39,27 +51,43 @@ pub fn Block.new(material: Material, corners: [Corner]) -> Block {
     }
   }
 
+  if not corners.all(corner => faces.any(face => face.corners.has(corner))) {
+    panic("a corner is inside the block, where it would never be drawn")
+  }
+
   Block { material, corners, faces }
 }
 
 // Three corners are on a face if no corner is beyond their plane.
-fn face_through(a: Vec3, b: Vec3, c: Vec3, points: [Vec3]) -> Face? {
+fn face_through(a: Vec3, b: Vec3, c: Vec3, corners: [Corner]) -> Face? {
+  claim if result is some(face) {
+    every corner in face.corners { corners.has(corner) }
+  }
+
+  points = corners.map(corner => corner.vector())
   var normal = try (b - a).cross(c - a).normalize()
   if normal.dot(middle(points) - a) > 0.0 { normal = -normal }
   if points.any(point => normal.dot(point - a) > flatness) { return none }
 
-  on_plane = points.filter(point => normal.dot(point - a) > -flatness)
-  center = middle(on_plane)
+  on_plane = corners.filter(corner => normal.dot(corner.vector() - a) > -flatness)
+  center = middle(on_plane.map(corner => corner.vector()))
   east = a - center
   north = normal.cross(east)
-  corners = on_plane.sorted_by(point => north.dot(point - center).atan2(east.dot(point - center)))
-  Face { corners: from_longest_side(corners), normal }
+  in_order = on_plane.sorted_by(corner => {
+    outward = corner.vector() - center
+    north.dot(outward).atan2(east.dot(outward))
+  })
+
+  Face { corners: from_longest_side(in_order), normal }
 }
 
 // Starting every face this way lets a pattern, such as a piano's keys, run along it.
-fn from_longest_side(corners: [Vec3]) -> List<Vec3> {
+fn from_longest_side(corners: [Corner]) -> List<Corner> {
+  claim every corner in result { corners.has(corner) }
+
   orders = List.filled_by(corners.size, i => corners[i..] + corners[..i])
-  orders.max_by(order => (order[1] - order[0]).length()) else panic("a face has corners")
+  orders.max_by(order => (order[1].vector() - order[0].vector()).length())
+    else panic("a face has corners")
 }
 
 pub fn middle(points: [Vec3]) -> Vec3 {
@@ -70,15 +98,14 @@ pub fn middle(points: [Vec3]) -> Vec3 {
 }
 
 // How far a point is outside the face's plane.
-pub fn Face.height_of(self, point: Vec3) -> F64 { @normal.dot(point - @corners[0]) }
+pub fn Face.height_of(self, point: Vec3) -> F64 { @normal.dot(point - @corners[0].vector()) }
 
 // In cubic millimeters. Each triangle of the surface makes a tetrahedron with the origin.
 pub fn Block.volume(self) -> F64 {
   var total = 0.0
   for face in @faces {
-    for i in 2..face.corners.size {
-      total += face.corners[0].dot(face.corners[i - 1].cross(face.corners[i])) / 6.0
-    }
+    points = face.corners.map(corner => corner.vector())
+    for i in 2..points.size { total += points[0].dot(points[i - 1].cross(points[i])) / 6.0 }
   }
 
   total

@@ -6,7 +6,8 @@ const pyramid = Block(:gold, ring([(0, 0), (30, 0), (30, 20), (0, 20)], 100) + r
 test "a box has six square-on faces, each listed counterclockwise" {
   expect slab.faces.size == 6
   for face in slab.faces {
-    [a, b, c, d] = face.corners else panic("a box's face has four corners")
+    [a, b, c, d] =
+      face.corners.map(corner => corner.vector()) else panic("a box's face has four corners")
     expect face.normal.max_abs_component() == 1.0 and face.height_of(vec3(0.0, 10.0, 0.0)) < 0.0
     expect (b - a).cross(c - b).dot(face.normal) > 0.0 and a + c == b + d
   }
