@@ -1,7 +1,9 @@
-import test_tabs { TestColor, wait }
+import test_tabs { BrowserTab, TestColor, wait }
 import ./helpers {
-  color_at, fit_crate, is_wood, open_game, press_times, turn_crate_end_on, verdict,
+  color_at, fit_crate, is_wood, open_game, press_times, stage, turn_crate_end_on, verdict,
 }
+import ./plain_geometry { beyond, mouth, place_of }
+import ./rules/meals { Meal }
 
 with test_tabs
 
@@ -53,4 +55,53 @@ test "the lips that are drawn end where the mouth does" {
     expect color_at(tab, x * 1.02, y * 1.02) == lip
     expect color_at(tab, x * 0.98, y * 0.98).b < 60
   }
+}
+
+// A meal on the stage. `middle` is in pixels, and a millimeter covers `zoom` of them.
+data Scene { tab: BrowserTab, held: Pose, corners: List<Vec2>, middle: Vec2, zoom: F64 }
+
+// Nudges the meal from where it arrives, and waits for the view to stop gliding.
+fn scene_of(meal: Meal) -> Scene {
+  tab = open_game()
+  tab.set_frame_rate(1)
+  tab.click("Serve {meal.title}")
+  press_times(tab, "d", 2)
+  press_times(tab, "s", 3)
+  wait(4s)
+
+  held = Pose { ..meal.first_pose(), right: 400, up: -600 }
+  corners = meal.solid().corners.map(corner => place_of(corner, held))
+  var in_view = vec2(88.0, 100.0)
+  for corner in corners { in_view = in_view.max(corner.abs() * 1.2) }
+
+  box = tab.bounding_box(stage)
+  middle = vec2(box.width.round(), box.height.round()) / 2.0
+  Scene { tab, held, corners, middle, zoom: min(middle.x / in_view.x, middle.y / in_view.y) }
+}
+
+// The color this many pixels from a place that's given in millimeters. Both have y up.
+fn Scene.color_near(self, place: Vec2, pixels: Vec2) -> TestColor {
+  offset = place * @zoom + pixels
+  @tab.color_at(stage, @middle.x + offset.x, @middle.y - offset.y)
+}
+
+// The rim of one flag may cross the middle of another, so this looks to each side too.
+fn Scene.has_flag(self, place: Vec2) -> Bool {
+  around = brush.points_of([(0, 0), (2, 0), (-2, 0), (0, 2), (0, -2)])
+  around.any(pixels => @color_near(place, pixels) == flag_red)
+}
+
+test "every meal has a flag on each corner that sticks out, and on no other" {
+  set_time_limit(180s)
+  shown = scene_of(each(Meal.all))
+  outside = shown.corners.filter(corner => beyond(mouth, corner) > 0.0)
+  expect verdict(shown.tab).starts_with("{outside.size} corners stick out")
+  expect outside.filter(corner => not shown.has_flag(corner)) == []
+
+  // A corner that's inside may lie under a neighbor's flag.
+  clear = shown.corners.filter(corner => {
+    outside.all(flag => (flag - corner).length() * shown.zoom > 7.0)
+  })
+
+  expect clear.filter(corner => shown.has_flag(corner)) == []
 }
