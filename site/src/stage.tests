@@ -2,7 +2,7 @@ import test_tabs { BrowserTab, TestColor, wait }
 import ./helpers {
   color_at, fit_crate, is_wood, open_game, press_times, stage, turn_crate_end_on, verdict,
 }
-import ./plain_geometry { beyond, mouth, place_of }
+import ./plain_geometry { Side, beyond, hull_of, mouth, place_of }
 import ./rules/meals { Meal }
 
 with test_tabs
@@ -64,12 +64,15 @@ data Scene { tab: BrowserTab, held: Pose, corners: List<Vec2>, middle: Vec2, zoo
 fn scene_of(meal: Meal) -> Scene {
   tab = open_game()
   tab.set_frame_rate(1)
+
+  // The line round a meal shows for just a pixel, so this gives it two of the canvas's.
+  tab.resize(1280, 800, pixel_ratio: 2.0)
   tab.click("Serve {meal.title}")
-  press_times(tab, "d", 2)
+  press_times(tab, "a", 2)
   press_times(tab, "s", 3)
   wait(4s)
 
-  held = Pose { ..meal.first_pose(), right: 400, up: -600 }
+  held = Pose { ..meal.first_pose(), right: -400, up: -600 }
   corners = meal.solid().corners.map(corner => place_of(corner, held))
   var in_view = vec2(88.0, 100.0)
   for corner in corners { in_view = in_view.max(corner.abs() * 1.2) }
@@ -104,4 +107,40 @@ test "every meal has a flag on each corner that sticks out, and on no other" {
   })
 
   expect clear.filter(corner => shown.has_flag(corner)) == []
+}
+
+const outline_white = TestColor { r: 228, g: 248, b: 255, a: 255 }
+
+// A slanting line blends with what's beside it, so this looks along it for a pixel that it fills.
+fn Scene.has_outline(self, place: Vec2, outward: Vec2) -> Bool {
+  steps = List.filled_by(8, step => outward.perpendicular() * F64(step) / 2.0)
+  around = [1.0, 0.75, 1.25].flat_map(pixels => steps.map(along => along + outward * pixels))
+  around.any(pixels => @color_near(place, pixels) == outline_white)
+}
+
+// Whether this place is on the meal's outline, and clear of the flags and lips that are drawn on
+// top.
+fn Scene.is_in_plain_view(self, place: Vec2, hulls: [List<Side>]) -> Bool {
+  hulls.count(hull => beyond(hull, place) * @zoom < 4.0) == 1
+    and beyond(mouth, place).abs() * @zoom > 8.0
+    and @corners.all(corner => (corner - place).length() * @zoom > 8.0)
+}
+
+test "every meal's outline runs round all of its blocks" {
+  set_time_limit(180s)
+  meal = each(Meal.all)
+  shown = scene_of(meal)
+  blocks = meal.solid().blocks_toward(vectors.vec3(0.0, 0.0, 1.0))
+  hulls = blocks.map(piece => hull_of(piece.corners.map(corner => place_of(corner, shown.held))))
+  for hull in hulls {
+    var places_seen = 0
+    for side in hull {
+      places = [0.5, 0.3, 0.7, 0.15, 0.85].map(share => side.from.mix(side.to, share))
+      place = places.first_where(it => shown.is_in_plain_view(it, hulls)) else continue
+      expect shown.has_outline(place, side.outward())
+      places_seen += 1
+    }
+
+    expect places_seen > 0
+  }
 }
