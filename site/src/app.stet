@@ -9,12 +9,22 @@ import ./help { Help }
 import ./hints { Advice, HintButtons }
 import ./keys
 import ./menu { Menu }
+import ./rules/belly { Belly }
+import ./rules/serving { Serving }
 import ./sound { SoundButton }
 import ./stage { Stage }
 import ./verdict { Verdict }
 
 // The belly is never emptied without the player's yes.
 claim before game.empty_belly() { dialog.confirm returned true }
+
+// A gulp begins only once the belly has taken the meal on show, in the pose on show.
+claim before Serving.begin_gulp(shown) {
+  any Belly.swallow(_, item) returned true { item.meal == shown.meal and item.pose == shown.held }
+}
+
+// That's the saved belly, and not a copy.
+claim never uses Belly.swallow except [game.offer]
 
 // The fish waits for a meal to be let go and to come to rest, so it never snatches one mid-move.
 task swallow_what_fits {

@@ -4,8 +4,7 @@ import ./rules/belly { Belly, Swallowed }
 import ./rules/fit
 import ./rules/meals { Meal, stored_pose }
 import ./rules/pose { Vec2, Vec3 }
-
-pub type Phase = aiming | showing | gulping | reporting | full
+import ./rules/serving { Serving }
 
 const showing_milliseconds = 1600.0
 const gulp_milliseconds = 2400.0
@@ -13,9 +12,10 @@ const gulp_milliseconds = 2400.0
 live saved = storage.slot("belly", Belly(), on.outside_change: catch_up())
 pub live eaten = @saved.value
 
-pub var meal = @eaten.next_uneaten(:tea_crate) else Meal.tea_crate
-pub var held = @meal.first_pose()
-pub var phase: Phase = if @eaten.has(@meal) { :full } else { :aiming }
+var on_show = first_serving(@eaten)
+pub live meal = @on_show.meal
+pub live held = @on_show.held
+pub live phase = @on_show.phase
 
 pub var has_hint = false
 
@@ -29,23 +29,21 @@ pub live can_swallow = @phase == :aiming and @meal.fits(@held)
 // The belly's entry for the meal that has just gone down.
 pub live just_eaten = @eaten.contents.first_where(item => item.meal == @meal)
 
-pub fn turn(radians: Vec3) {
-  if @phase == :aiming { @held = @held.turned(radians) }
+fn first_serving(eaten: Belly) -> Serving {
+  var first = Serving(eaten.next_uneaten(:tea_crate) else Meal.tea_crate)
+  if eaten.has(first.meal) { first.end_feast() }
+  first
 }
 
-pub fn nudge(millimeters: Vec2) {
-  if @phase == :aiming { @held = @held.nudged(millimeters) }
-}
+pub fn turn(radians: Vec3) { @on_show.move_by_hand(@held.turned(radians)) }
 
-pub fn reset_pose() {
-  if @phase == :aiming { @held = @meal.first_pose() }
-}
+pub fn nudge(millimeters: Vec2) { @on_show.move_by_hand(@held.nudged(millimeters)) }
+
+pub fn reset_pose() { @on_show.move_by_hand(@meal.first_pose()) }
 
 pub fn toggle_hint() { @has_hint = not @has_hint }
 
-pub fn show_answer() {
-  if @phase == :aiming { @phase = :showing }
-}
+pub fn show_answer() { @on_show.begin_showing() }
 
 task glide_to_stored_pose {
   run while @phase == :showing
@@ -54,7 +52,7 @@ task glide_to_stored_pose {
   start = await Window.next_frame()
   while @held != goal {
     left = 1.0 - ((await Window.next_frame()) - start) / showing_milliseconds
-    @held = if left > 0.0 { from.toward(goal, 1.0 - left * left) } else { goal }
+    @on_show.glide(if left > 0.0 { from.toward(goal, 1.0 - left * left) } else { goal })
   }
 
   await sleep(700ms)
@@ -64,21 +62,34 @@ task glide_to_stored_pose {
 // Serves this meal, or if it has been eaten, the next that hasn't.
 pub fn serve(wanted: Meal) {
   next = @eaten.next_uneaten(wanted) else {
-    @phase = :full
+    @on_show.end_feast()
     return
   }
 
-  @meal = next
-  @held = next.first_pose()
-  @phase = :aiming
+  @on_show = Serving(next)
   @has_hint = false
   @gulp = 0.0
 }
 
 // The meal is saved before it starts to slide, so that closing the page halfway doesn't lose it.
 pub fn swallow() {
-  item = Swallowed { meal: @meal, pose: @held, was_shown: @phase == :showing }
-  if @saved.change(it => it.swallow(item)) { @phase = :gulping } else { serve(@meal) }
+  // Saving may run `catch_up`, so this holds on to the meal that's offered.
+  var shown = @on_show
+  item = Swallowed { meal: shown.meal, pose: shown.held, was_shown: shown.phase == :showing }
+  if offer(item) {
+    shown.begin_gulp()
+    @on_show = shown
+  } else {
+    serve(@meal)
+  }
+}
+
+// Returns whether the saved belly took the meal.
+fn offer(item: Swallowed) -> Bool {
+  proved require item.meal == @on_show.meal and item.pose == @on_show.held
+  claim if result { item.meal.fits(item.pose) }
+
+  @saved.change(it => it.swallow(item))
 }
 
 task slide_down {
@@ -90,7 +101,7 @@ task slide_down {
     @gulp = min((now - start) / gulp_milliseconds, 1.0)
   }
 
-  @phase = :reporting
+  @on_show.end_gulp()
 }
 
 pub fn empty_belly() {
