@@ -29,6 +29,9 @@ pub live can_swallow = @phase == :aiming and @meal.fits(@held)
 // The belly's entry for the meal that has just gone down.
 pub live just_eaten = @eaten.contents.first_where(item => item.meal == @meal)
 
+// Whatever other tabs do, the clearance that's reported is that of the pose on show.
+tested claim if @phase is :gulping | :reporting { @just_eaten?.pose == @held }
+
 fn first_serving(eaten: Belly) -> Serving {
   var first = Serving(eaten.next_uneaten(:tea_crate) else Meal.tea_crate)
   if eaten.has(first.meal) { first.end_feast() }
@@ -113,7 +116,7 @@ pub fn empty_belly() {
 fn catch_up() {
   is_stale = match @phase {
     :aiming | :showing => @eaten.has(@meal)
-    :gulping | :reporting => not @eaten.has(@meal)
+    :gulping | :reporting => @just_eaten?.pose != @held
     :full => true
   }
 

@@ -1,7 +1,7 @@
 import test_tabs { css, wait }
 import ./helpers {
   belly_list, first_verdict, fit_crate, open_after, open_game, pixel_of, point_at, press_times,
-  served, stage, turn_crate_end_on, verdict,
+  save_after, saved_list, served, stage, turn_crate_end_on, verdict,
 }
 
 with test_tabs
@@ -127,4 +127,58 @@ test "the fish waits for as long as the player keeps adjusting a fit" {
   // Moving down by 0.8 mm widens a gap of 0.52 mm by 12/13 of that.
   wait(1s)
   expect tab.texts(css(".clearance")) == ["1.3 mm to spare"]
+}
+
+test "a meal is added after one that another tab saved unheard" {
+  tab = open_game()
+  fit_crate(tab)
+  tab.store(:local, "belly", save_after([:sofa]), is_heard: false)
+  wait(1s)
+  expect served(tab) == "Tea crate" and verdict(tab) == "Down it goes…"
+  expect belly_list(tab) == ["Sofa", "Tea crate"]
+}
+
+test "there's no gulp for a meal that another tab ate unheard, and its entry stays" {
+  tab = open_game()
+  fit_crate(tab)
+  tab.store(:local, "belly", save_after([:tea_crate]), is_heard: false)
+  wait(1s)
+  expect served(tab) == "Wedge of cheese" and verdict(tab).contains("corners stick out")
+  expect tab.stored(:local, "belly") == save_after([:tea_crate])
+}
+
+test "a meal isn't given the clearance of the pose that another tab saved over it" {
+  tab = open_game()
+  fit_crate(tab)
+  wait(each(1s, 4s))
+  tab.store(:local, "belly", save_after([:tea_crate]))
+  wait(3s)
+  expect served(tab) == "Wedge of cheese" and verdict(tab).contains("corners stick out")
+  expect tab.texts(css(".clearance")) == ["8.2 mm to spare"]
+}
+
+test "a meal that couldn't be saved is still listed after the next one" {
+  tab = open_after([:sofa])
+  tab.set_frame_rate(2)
+  tab.set_storage_full(true)
+  fit_crate(tab)
+  wait(5s)
+  tab.press("enter")
+  tab.set_storage_full(each(true, false))
+  tab.press_in("Show me", "enter")
+  wait(4s)
+  expect belly_list(tab) == ["Sofa", "Tea crate", "Wedge of cheese"]
+}
+
+test "no control but Start over changes what's in the belly" {
+  tab = open_after([:sofa, :cheese])
+  tab.set_frame_rate(2)
+  for label in [
+    "Spin", "Nudge", "Tumble", "Hint", "Reset", "Sound", "How to play", "Got it", "Show me",
+    "Serve Anchor", "Start over", "Cancel",
+  ] {
+    tab.click(label)
+    expect belly_list(tab) == ["Sofa", "Wedge of cheese"]
+    expect tab.stored(:local, "belly") == save_after([:sofa, :cheese])
+  }
 }

@@ -15,15 +15,25 @@ pub fn open_game() -> BrowserTab {
   tab
 }
 
-// Opens a game in which these meals have already been eaten.
-pub fn open_after(menu: [Meal]) -> BrowserTab {
+// What's saved once these meals have been eaten in their stored poses.
+pub fn save_after(menu: [Meal]) -> Text {
   var eaten = Belly()
   for meal in menu {
     _ = eaten.swallow(Swallowed { meal, pose: stored_pose(meal) })
   }
 
+  json.encode(eaten)
+}
+
+pub fn saved_list(tab: BrowserTab) -> List<Swallowed> {
+  text = tab.stored(:local, "belly") else return []
+  (json.try_decode<Belly>(text) else panic("the saved belly can't be read")).contents
+}
+
+// Opens a game in which these meals have already been eaten.
+pub fn open_after(menu: [Meal]) -> BrowserTab {
   tab = open_blank_tab()
-  tab.store(:local, "belly", json.encode(eaten))
+  tab.store(:local, "belly", save_after(menu))
   tab.visit("/")
   tab.set_frame_rate(10)
   wait(200ms)

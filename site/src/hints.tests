@@ -1,7 +1,9 @@
 import test_tabs { css, wait }
 import ./helpers {
-  belly_list, color_at, first_verdict, fit_crate, open_game, turn_crate_end_on, verdict,
+  belly_list, color_at, first_verdict, fit_crate, open_game, saved_list, turn_crate_end_on, verdict,
 }
+import ./rules/belly { Swallowed }
+import ./rules/meals { stored_pose }
 
 with test_tabs
 
@@ -47,4 +49,20 @@ test "picking another meal calls off Show me" {
   fit_crate(tab)
   wait(1s)
   expect belly_list(tab) == ["Tea crate"] and tab.count(css(".swallowed .badge")) == 0
+}
+
+test "Show me feeds all twelve meals, each once, and leaves the earlier entries alone" {
+  set_time_limit(180s)
+  tab = open_game()
+  tab.set_frame_rate(1)
+  var expected = List<Swallowed>()
+  for meal in Meal.all.reversed() {
+    tab.click("Serve {meal.title}")
+    tab.click("Show me")
+    wait(4s)
+    expected.push(Swallowed { meal, pose: stored_pose(meal), was_shown: true })
+    expect verdict(tab) == "Down it goes…" and saved_list(tab) == expected
+  }
+
+  expect belly_list(tab) == expected.map(item => copy item.meal.title)
 }

@@ -44,13 +44,15 @@ task gulp {
   play(520.0, 900.0, 0.09, 0.08, delay: 0.62)
 }
 
+fn toggle() { @is_on.set(not @is_on.value) }
+
 pub view SoundButton() {
   <button
     class="ghost icon"
     aria-label="Sound"
     aria-pressed={@is_on.value}
     data-tip={if @is_on.value { "Turn sound off" } else { "Turn sound on" }}
-    on.click={@is_on.set(not @is_on.value)}
+    on.click={toggle()}
   >
     if @is_on.value { <Icon name={icons.volume_2}/> } else { <Icon name={icons.volume_x}/> }
   </button>

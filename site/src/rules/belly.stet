@@ -18,6 +18,10 @@ pub type Belly { pub readonly contents: List<Swallowed> = [] }
   claim every later in 0..@contents.size {
     every earlier in 0..later { @contents[earlier].meal != @contents[later].meal }
   }
+  // No method drops, changes or reorders what's listed.
+  claim every method {
+    @contents.size >= old @contents.size and @contents[..old @contents.size] == old @contents
+  }
 
 pub Belly is Json
 
