@@ -11,9 +11,11 @@ import ./keys
 import ./menu { Menu }
 import ./rules/belly { Belly }
 import ./rules/serving { Serving }
-import ./sound { SoundButton }
+import ./sound { SoundButton, Speaker, WebAudio }
 import ./stage { Stage }
 import ./verdict { Verdict }
+
+with Speaker = WebAudio {}
 
 // The belly is never emptied without the player's yes.
 claim before game.empty_belly() { dialog.confirm returned true }

@@ -1,5 +1,7 @@
-import test_tabs { css }
-import ./helpers { color_at, first_verdict, open_game, verdict }
+import test_tabs { BrowserTab, TestColor, css, wait }
+import ./helpers {
+  belly_list, color_at, first_verdict, open_game, press_times, stage, turn_crate_end_on, verdict,
+}
 
 with test_tabs
 
@@ -43,4 +45,53 @@ test "random play never panics" {
   tab = open_game()
   tab.set_frame_rate(2)
   tab.run_random_steps(40)
+}
+
+test "sound and reduced motion change nothing that's swallowed or reported" {
+  set_time_limit(120s)
+  tab = open_game()
+  tab.set_reduced_motion(each(false, true))
+  if each(false, true) { tab.click("Sound") }
+  tab.reload()
+  tab.set_frame_rate(4)
+
+  turn_crate_end_on(tab)
+  wait(1s)
+  expect verdict(tab) == "1 corner sticks out, by 3.2 mm" and belly_list(tab).is_empty()
+  press_times(tab, "s", 2)
+  wait(300ms)
+  expect verdict(tab) == "It fits!" and belly_list(tab).is_empty()
+  wait(4s)
+  expect verdict(tab) == "Narrowest clearance: 0.5 mm"
+
+  tab.click("Next meal")
+  tab.click("Show me")
+  wait(6s)
+  expect verdict(tab) == "Narrowest clearance: 5.3 mm"
+  tab.reload()
+  expect tab.texts(css(".swallowed li"))
+    == ["Tea crate 0.5 mm to spare", "Wedge of cheese shown 5.3 mm to spare"]
+  expect tab.texts(css(".tally")) == ["2 of 12 meals · 0.61 liters"]
+}
+
+// A column of pixels, at these shares of a picture's width and height.
+fn column(tab: BrowserTab, picture: Str, across: F64, top: F64) -> List<TestColor> {
+  box = tab.bounding_box(picture)
+  List.filled_by(
+    10,
+    i => tab.color_at(picture, box.width * across, box.height * (top + 0.02 * F64(i))),
+  )
+}
+
+test "reduced motion holds the fins still in both pictures" {
+  tab = open_game()
+  for is_reduced in [false, true] {
+    tab.set_reduced_motion(is_reduced)
+    wait(200ms)
+    for (picture, across, top) in [(stage, 0.88, 0.55), (css(".side-view"), 0.88, 0.38)] {
+      before = column(tab, picture, across, top)
+      wait(500ms)
+      expect (column(tab, picture, across, top) == before) == is_reduced
+    }
+  }
 }

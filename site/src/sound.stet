@@ -6,28 +6,44 @@ import ./game
 
 live is_on = storage.slot("sound", true)
 
+// A note that slides between two pitches as it dies away. Times are in seconds.
+pub data Note { from: F64, to: F64, length: F64, volume: F64, delay: F64 }
+
+// A test can't listen to the browser, so it listens here.
+pub port Speaker {
+  play(note: Note)
+}
+
+pub data WebAudio {}
+
+pub WebAudio is Speaker {
+  fn play(self, note: Note) { synthesize(note) }
+}
+
 // A browser allows sound only after a press, so this is made for the first note.
 var audio: AudioContext? = none
 
-// A note that slides between two pitches as it dies away. Times are in seconds.
-fn play(from: F64, to: F64, length: F64, volume: F64, delay: F64 = 0.0) {
-  if not @is_on.value { return }
+fn synthesize(note: Note) {
   if @audio is none and window.supports("AudioContext") { @audio = AudioContext() }
   context = @audio else return
-  start = context.current_time + delay
+  start = context.current_time + note.delay
 
   tone = OscillatorNode(context, type: :sine)
-  tone.frequency.set_value_at_time(from, start)
-  tone.frequency.exponential_ramp_to_value_at_time(to, start + length)
+  tone.frequency.set_value_at_time(note.from, start)
+  tone.frequency.exponential_ramp_to_value_at_time(note.to, start + note.length)
   loudness = GainNode(context)
   loudness.gain.set_value_at_time(0.001, start)
-  loudness.gain.exponential_ramp_to_value_at_time(volume, start + 0.02)
-  loudness.gain.exponential_ramp_to_value_at_time(0.001, start + length)
+  loudness.gain.exponential_ramp_to_value_at_time(note.volume, start + 0.02)
+  loudness.gain.exponential_ramp_to_value_at_time(0.001, start + note.length)
 
   tone.connect(loudness)
   loudness.connect(context.destination)
   tone.start(start)
-  tone.stop(start + length)
+  tone.stop(start + note.length)
+}
+
+fn play(from: F64, to: F64, length: F64, volume: F64, delay: F64 = 0.0) {
+  if @is_on.value { Speaker.play(Note { from, to, length, volume, delay }) }
 }
 
 task chime {
