@@ -8,7 +8,12 @@ import ./pose { Pose }
 pub data Swallowed { key meal: Meal, pose: Pose, was_shown: Bool = false }
 pub Swallowed is Json
 
-pub fn Swallowed.clearance(self) -> fit.Gap { fit.narrowest_gap(@meal.solid().corners, @pose) }
+pub fn Swallowed.clearance(self) -> fit.Gap {
+  // Nothing that went down is reported to have overlapped a lip.
+  claim if @meal.fits(@pose) { result.width >= 0 }
+
+  fit.narrowest_gap(@meal.solid().corners, @pose)
+}
 
 pub type Belly { pub readonly contents: List<Swallowed> = [] }
   // Nothing is in the belly that couldn't have come through the mouth.

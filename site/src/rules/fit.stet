@@ -2,7 +2,7 @@
 import ./mouth { Point, is_in_mouth, lips, sticks_out }
 import ./pose { Corner, Pose }
 
-spec fn is_inside(point: Point) -> Bool { is_in_mouth(point.x, point.y, point.scale) }
+pub spec fn is_inside(point: Point) -> Bool { is_in_mouth(point.x, point.y, point.scale) }
 
 pub fn fits(corners: [Corner], held: Pose) -> Bool {
   claim result == every corner in corners { is_inside(held.project(corner)) }

@@ -1,3 +1,4 @@
+import ../plain_geometry { beyond, place_of }
 import ./pose { Turn }
 
 // This rod is 120 mm long, and lies across a mouth that's 104 mm wide.
@@ -35,4 +36,23 @@ test "the overhang is that of the worst corner, and ignores any that are inside"
   expect overhang(rod, Pose { right: 500, up: -700 }) == 13.0
   expect overhang([Corner { x: 0, y: 0, z: 0 }, Corner { x: 0, y: -41, z: 0 }], Pose {}) == 2.0
   expect overhang(rod, Pose { turn: end_on }) == 0.0
+}
+
+test "flags and clearances agree with a plain model" (
+  first: Corner,
+  rest: List<Corner>,
+  held: Pose,
+) {
+  corners = [first] + rest
+  overshoots = corners.map(corner => beyond(plain_geometry.mouth, place_of(corner, held)))
+  flags = flagged(corners, held)
+  for i, corner in corners {
+    // The model's floats can't tell which side a corner that's on a lip is.
+    if overshoots[i].abs() > 1e-9 { expect flags.has(corner) == (overshoots[i] > 0.0) }
+  }
+
+  // A width is in hundredths of a millimeter, rounded down.
+  rounded_off = -100.0 * (overshoots.max() else panic("there's a corner"))
+    - F64(narrowest_gap(corners, held).width)
+  expect -1e-6 < rounded_off < 1.0 + 1e-6
 }

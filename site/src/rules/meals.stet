@@ -41,7 +41,11 @@ const solids: List<Solid> = Meal.all.map(shape)
 
 pub fn Meal.solid(self) -> read Solid { solids[Int(self)] }
 
-pub fn Meal.fits(self, held: Pose) -> Bool { fit.fits(@solid().corners, held) }
+pub fn Meal.fits(self, held: Pose) -> Bool {
+  claim result == every corner in @solid().corners { fit.is_inside(held.project(corner)) }
+
+  fit.fits(@solid().corners, held)
+}
 
 // These were found by a search for the pose with the most clearance.
 pub table stored_pose(meal: Meal) -> Pose {

@@ -71,8 +71,32 @@ pub Pose is Json
 const largest_offset = 8000
 type Offset = Int where -largest_offset <= it <= largest_offset
 
+// The textbook's rotation by a quaternion q, which is q v q*. It comes out stretched by the square
+// of q's length.
+spec fn rotated(corner: Corner, turn: Turn) -> Quaternion {
+  q = Quaternion { x: turn.x, y: turn.y, z: turn.z, w: turn.w }
+  v = Quaternion { x: corner.x, y: corner.y, z: corner.z, w: 0 }
+  q.times(v).times(Quaternion { x: -q.x, y: -q.y, z: -q.z, w: q.w })
+}
+
+spec data Quaternion { x: Int, y: Int, z: Int, w: Int }
+
+spec fn Quaternion.times(self, other: Quaternion) -> Quaternion {
+  Quaternion {
+    x: @w * other.x + @x * other.w + @y * other.z - @z * other.y,
+    y: @w * other.y - @x * other.z + @y * other.w + @z * other.x,
+    z: @w * other.z + @x * other.y - @y * other.x + @z * other.w,
+    w: @w * other.w - @x * other.x - @y * other.y - @z * other.z,
+  }
+}
+
 // Where a corner appears, seen head-on.
 pub fn Pose.project(self, corner: Corner) -> Point {
+  spec wanted = rotated(corner, @turn)
+  spec stretch = squares(@turn.x, @turn.y, @turn.z) + @turn.w * @turn.w
+  claim result.scale == 100 * stretch
+  claim result.x == 100 * wanted.x + @right * stretch and result.y == 100 * wanted.y + @up * stretch
+
   turned = @turn.apply(corner)
   Point {
     x: 100 * turned.x + @right * turned.scale,
