@@ -42,19 +42,11 @@ pub fn facets_of(shape: Solid, rotation: Rotation, center: Vec2) -> List<Facet> 
 fn facets_of_block(piece: Block, rotation: Rotation, center: Vec2) -> List<Facet> {
   claim shows_corners(result, piece, rotation, center)
 
-  found = piece.faces.map(face => Facet {
+  piece.faces.map(face => Facet {
     points: face.corners.map(corner => drawn_at(corner, rotation, center)),
     normal: rotation.rotate(face.normal),
     material: piece.material,
   })
-
-  prove every i, face in piece.faces {
-    every j, corner in face.corners {
-      identical(found[i].points[j], drawn_at(corner, rotation, center))
-    }
-  }
-
-  found
 }
 
 spec fn shows_corners(all: [Facet], piece: Block, rotation: Rotation, center: Vec2) -> Bool {

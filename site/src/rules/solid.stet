@@ -51,7 +51,6 @@ fn distinct_corners(blocks: [Block]) -> List<Corner> {
   all = blocks.flat_map(piece => piece.corners)
   var corners = List<Corner>()
   for done, corner in all {
-    invariant every kept in corners { all.has(kept) }
     invariant every seen in all[..done] { corners.has(seen) }
 
     if not corners.has(corner) { corners.push(corner) }
