@@ -28,42 +28,69 @@ The brief left these open:
 - A meal that fits goes down once it has been let go and has rested for half a second.
 - A corner that's exactly on a lip is inside. The teeth fold away, and don't count.
 - The clearance is the least distance from the outline to a lip, shown to a tenth of a millimeter.
+- If another tab eats the meal on show, or saves its own pose for it, this tab serves the next one.
 
 ## The rules, and what's proved
 
 Poses and corners are whole numbers, and a corner's head-on position is an exact fraction, so no
 rounding decides whether a meal fits. These are proved, for calls that return:
 
-- **A meal goes down only if its whole outline is inside the mouth.** The belly takes a meal exactly
-  when all its corners are inside and it hasn't been eaten. Any triangle between three points inside
-  the mouth is inside too. That such triangles cover an outline is geometry that we take as given.
+- **A meal goes down only if its whole outline is inside the mouth.**
+  - The belly takes a meal exactly when all its corners are inside and it hasn't been eaten.
+  - The fit is judged from a solid's list of corners, but the outline is drawn from its blocks'
+    faces. "Its whole outline" rests on these having the same corners, and they do, as far as the
+    list of facets that's handed over to be painted.
+  - Any triangle between three points inside the mouth is inside too. That such triangles cover an
+    outline is geometry that we take as given.
+  - Whichever handler or task runs, a gulp begins only once the belly has taken the meal on show, in
+    the pose on show. No meal is being gulped or reported on unless it fits as it's held.
 - **The corners to flag are the ones that stick out,** and there's at least one unless the meal fits.
-- **Every meal has a stored pose that fits.**
-- **Each swallowed meal is added to the belly's list exactly once.** Swallowing adds it to the end,
-  a refusal changes nothing, and no belly lists a meal twice.
+- **Every meal has a stored pose that fits,** by the same test that the belly uses.
+- **Each swallowed meal is added to the belly's list exactly once.**
+  - Swallowing adds it to the end, a refusal changes nothing, and no belly lists a meal twice.
+  - None of the belly's methods drops, changes or reorders an entry.
+  - The page saves only by three one-line functions, which offer the belly a meal, empty it, and
+    switch the sound. It empties the belly only after a yes.
 - The clearance is the smallest of the gaps between any corner and any lip, and is negative just
   when the meal doesn't fit.
-- Turning a meal keeps each corner exactly as far from its middle.
+- A pose puts each corner where its quaternion and its nudge say. Turning a meal keeps each corner
+  exactly as far from its middle.
 - The search for the next meal gives one that hasn't been eaten, unless they all have.
-- Start over empties the belly only after a yes.
+
+The claims about handlers assume that a page runs as Stet's experimental model says.
+
+Two things are checked as the code runs. A block with a corner that's on none of its faces stops the
+build, which is when the meals are made. And a save is tested against the belly's rules as it loads.
 
 These are only tested:
 
-- That a pose puts a corner in the right place, and that one gap has the right size. The proofs
-  above rely on both.
-- All that's drawn or written: the outline, the lips, the red dots, the stretching belly, the list
-  and each figure. Page tests read these back, and compare them with answers worked out separately.
+- That one gap has the right size. Its sign is proved. Gaps and flags are compared with a plain
+  model of the geometry, for generated corners and poses.
+- That a corner is drawn, in floats, where it's judged to be, and that the facets which face the
+  player cover the meal. That's tried for every meal, in generated poses.
+- All that's painted or written. Page tests read back the outline and the red dots of every meal, in
+  one pose each. They also read the lips, the stretching belly, the list and each figure, and
+  compare them with answers worked out separately.
+- That each of the three functions that save changes just what it should, since the proofs don't
+  follow a value into the browser's storage. That includes full storage, and refusing a bad save.
+- Two tabs playing at once, and that the clearance reported is that of the pose on show. A browser
+  has no lock on its storage, so if two tabs swallow within a few milliseconds, one meal may go back
+  on the menu.
 - That a meal slides in straight, and that each stored pose has over a millimeter to spare.
-- The controls, the wait before a gulp, and two tabs playing at once.
-- Saving, and that a save which breaks a rule isn't loaded.
+- The controls, the wait before a gulp, and that a meal which fits does go down. Show me is played
+  for all twelve.
+- That sound and reduced motion change nothing that's swallowed or reported, that each note is
+  played once and only with the sound on, and that reduced motion holds the fins still.
 
-The sounds, and holding the scenery still for reduced motion, have no tests.
+No test hears how a note sounds.
 
 ## The code
 
-- `site/src/rules/` has the mouth, the meals, the fit and the belly, with no vars or views.
+- `site/src/rules/` has the mouth, the meals, the fit, the belly and the meal on show, with no vars
+  or views.
 - `site/src/art/` draws on a 2D canvas, in millimeters.
 - `site/src/game.stet` has the state of play, and the files beside it have the controls and views.
+- `site/src/app.stet` has the claims about every handler.
 - `saved/` is Stet's record of what the page saves. A saved pose has to go on fitting, so a change
   to the mouth or to a meal's shape is a change to the saved data.
 
