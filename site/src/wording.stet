@@ -17,4 +17,8 @@ pub fn sticking_out(corners: Int, overhang: F64) -> Text {
 expect sticking_out(1, 2.0) == "1 corner sticks out, by 2.0 mm"
 expect sticking_out(3, 12.5) == "3 corners stick out, the worst by 12.5 mm"
 
-pub fn clearance(item: Swallowed) -> Text { millimeters(F64(item.clearance().width) / 100.0) }
+// A width has been rounded down to a hundredth. The middle of that hundredth is never a tie, and
+// rounds to the same tenth as the true clearance.
+pub fn clearance(item: Swallowed) -> Text {
+  millimeters((F64(item.clearance().width) + 0.5) / 100.0)
+}
