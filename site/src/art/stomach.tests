@@ -28,3 +28,11 @@ fn corners_through_skin(contents: [Placed]) -> List<Vec2> {
 test "the belly stretches round both tips of the Great Shard" {
   expect corners_through_skin([place(:great_shard, stored_pose(:great_shard), 0, 1.0)]) == []
 }
+
+test "the belly holds all of every meal, in any order and any pose" (eaten: List<(Meal, Pose)>) {
+  var contents = List<Placed>()
+  for berth, (meal, held) in eaten[..min(eaten.size, berths.size)] {
+    contents.push(place(meal, held, berth, 1.0))
+    expect corners_through_skin(contents) == []
+  }
+}
