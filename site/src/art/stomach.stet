@@ -20,12 +20,16 @@ const berths = points_of([
 
 expect berths.size == Meal.all.size
 
+// The belly holds only what's farther than this from the lips.
+const behind_jaw = 36.0
+
 // Where a meal is on its way down. It slides straight in until all of it is past the lips, and only
 // then sinks to its berth.
 pub fn place(meal: Meal, held: Pose, berth: Int, gulp: F64) -> Placed {
   clear_of_lips = meal.solid().reach + 12.0
   sliding = vec2(clear_of_lips * (2.0 * ease(gulp, 0.0, 0.52) - 1.0), held.offset().y)
-  resting = berths[berth].max(vec2(clear_of_lips + 10.0, berths[berth].y))
+  clear_of_jaw = meal.solid().reach + behind_jaw + 1.0
+  resting = berths[berth].max(vec2(clear_of_jaw, berths[berth].y))
   sunk = ease(gulp, 0.52, 0.9)
   tilt = Rotation.from_rotation_vector(vec3(0.6, 0.3, 0.2 * F64(berth * 2 + 1).sin()) * sunk)
   side_on = Rotation.from_rotation_vector(vec3(0.0, -pi / 2.0, 0.0)).times(held.turn.rotation())
@@ -33,7 +37,6 @@ pub fn place(meal: Meal, held: Pose, berth: Int, gulp: F64) -> Placed {
 }
 
 const empty_stomach = points_of([(44, -30), (60, 20), (160, 24), (100, -14)])
-const behind_jaw = 36.0
 const skin_slack = 15.0
 
 // The skin is pulled tight over whichever corner reaches farthest in each direction.
