@@ -1,4 +1,4 @@
-import test_tabs { BrowserTab, TestColor, wait }
+import test_tabs { BrowserTab, TestColor, css, wait }
 import ./helpers {
   color_at, fit_crate, is_wood, open_game, press_times, stage, turn_crate_end_on, verdict,
 }
@@ -71,8 +71,10 @@ fn scene_of(meal: Meal) -> Scene {
   press_times(tab, "a", 2)
   press_times(tab, "s", 3)
   wait(4s)
+  scene_in(tab, meal, Pose { ..meal.first_pose(), right: -400, up: -600 })
+}
 
-  held = Pose { ..meal.first_pose(), right: -400, up: -600 }
+fn scene_in(tab: BrowserTab, meal: Meal, held: Pose) -> Scene {
   corners = meal.solid().corners.map(corner => place_of(corner, held))
   var in_view = vec2(88.0, 100.0)
   for corner in corners { in_view = in_view.max(corner.abs() * 1.2) }
@@ -107,6 +109,18 @@ test "every meal has a flag on each corner that sticks out, and on no other" {
   })
 
   expect clear.filter(corner => shown.has_flag(corner)) == []
+}
+
+test "on a phone, the flags on a low meal are all above the verdict" {
+  tab = open_game()
+  tab.set_frame_rate(1)
+  tab.resize(360, 640)
+  press_times(tab, "s", 15)
+  wait(4s)
+
+  shown = scene_in(tab, :tea_crate, Pose { ..Meal.tea_crate.first_pose(), up: -3000 })
+  room_below = tab.bounding_box(css(".verdict")).y - tab.bounding_box(stage).y - shown.middle.y
+  expect shown.corners.filter(corner => -corner.y * shown.zoom > room_below) == []
 }
 
 const outline_white = TestColor { r: 228, g: 248, b: 255, a: 255 }
