@@ -41,7 +41,13 @@ main > header > button:not(:hover) { background: none }
 h1 { margin: 0 auto 0 0; font-size: 1.35rem; font-weight: 400 }
 h1 em { color: var(--glow); font-size: 1.3em; font-weight: 700 }
 
-.tank { grid-area: tank; position: relative; background: var(--water) }
+.tank {
+  grid-area: tank;
+  position: relative;
+  display: grid;
+  grid-template: minmax(0, 1fr) auto / minmax(0, 1fr);
+  background: var(--water);
+}
 
 .tank hgroup {
   position: absolute;
@@ -67,15 +73,16 @@ h1 em { color: var(--glow); font-size: 1.3em; font-weight: 700 }
 #stage { display: block; width: 100%; height: 100%; cursor: grab; touch-action: none }
 #stage.held { cursor: grabbing }
 
+/* This is below the stage, where it can't hide a flag. It keeps room for its button. */
 .outcome {
-  position: absolute;
-  inset: auto 0.5rem 0.75rem;
   display: flex;
   flex-wrap: wrap;
   align-items: center;
   justify-content: center;
-  gap: 0.5rem 0.75rem;
-  pointer-events: none;
+  gap: 0 1.25rem;
+  min-height: 3.5rem;
+  padding: 0.25rem 0.5rem;
+  background: var(--abyss);
 }
 
 .outcome button {
@@ -83,14 +90,11 @@ h1 em { color: var(--glow); font-size: 1.3em; font-weight: 700 }
   padding-inline: 1.4rem;
   border-radius: 2rem;
   font-size: 1rem;
-  pointer-events: auto;
 }
 
 .verdict {
   margin: 0;
-  padding: 0.4rem 1.1rem;
-  border-radius: 2rem;
-  background: rgb(4 8 20 / 0.85);
+  padding-block: 0.4rem;
   color: var(--fits);
   font-size: 1rem;
   font-variant-numeric: tabular-nums;
@@ -173,12 +177,7 @@ aside > p { margin: 0; padding: 0 1rem 1rem }
 .clearance b { color: var(--fits); font-variant-numeric: tabular-nums; font-weight: 600 }
 aside > button { flex: none; margin: auto 1rem 0.6rem }
 
-.ending {
-  display: grid;
-  grid-area: tank / tank / meals / meals;
-  grid-template: minmax(0, 1fr) auto / minmax(0, 1fr);
-}
-
+.ending { grid-area: tank / tank / meals / meals }
 .ending .side-view { height: 100%; background: none }
 
 .ending dl {
@@ -235,7 +234,8 @@ dialog { border: var(--hairline); background: #0a1530 }
     font-size: 0.9rem;
   }
 
-  #stage { height: clamp(17rem, 100svh - 20rem, 110vw) }
+  #stage { height: clamp(14rem, 100svh - 20rem, 110vw) }
+  .outcome { min-height: 0 }
   .verdict { font-size: 0.9rem }
   .verdict.reporting { font-size: 1.1rem }
 

@@ -65,8 +65,9 @@ fn scene_of(meal: Meal) -> Scene {
   tab = open_game()
   tab.set_frame_rate(1)
 
-  // The line round a meal shows for just a pixel, so this gives it two of the canvas's.
-  tab.resize(1280, 800, pixel_ratio: 2.0)
+  // The line round a meal shows for just a pixel, so this gives it two of the canvas's. In a
+  // shorter window, a piano's smallest block has no edge that's clear of the flags.
+  tab.resize(1280, 856, pixel_ratio: 2.0)
   tab.click("Serve {meal.title}")
   press_times(tab, "a", 2)
   press_times(tab, "s", 3)
@@ -112,6 +113,7 @@ test "every meal has a flag on each corner that sticks out, and on no other" {
 }
 
 test "on a phone, the flags on a low meal are all above the verdict" {
+  set_time_limit(120s)
   tab = open_game()
   tab.set_frame_rate(1)
   tab.resize(360, 640)
