@@ -61,3 +61,13 @@ test "two fingers slide the meal" {
 
   expect verdict(tab) == after_nudge
 }
+
+// The menu takes the button's release, so the page never hears it.
+test "a context menu lets go of the meal" {
+  tab = open_game()
+  point_at(tab, 0.0, 0.0)
+  tab.pointer_down()
+  tab.fire_event(stage, "contextmenu")
+  point_at(tab, 40.0, 20.0)
+  expect verdict(tab) == first_verdict
+}
