@@ -50,6 +50,25 @@ test "the fish waits for a dragged meal to be let go" {
   expect tab.texts(css(".clearance")) == ["2.3 mm to spare"]
 }
 
+test "however a mouse's press ends, the meal stays where it was left, and goes down" {
+  tab = open_game()
+  point_at(tab, -40.0, -20.0)
+  tab.pointer_down()
+  point_at(tab, 38.0, 20.0)
+  match each("release", "leaving the tab", "menu") {
+    "release" => tab.pointer_up()
+    "leaving the tab" => {
+      tab.hide()
+      tab.show()
+    }
+    else => tab.fire_event(stage, "contextmenu")
+  }
+
+  point_at(tab, 0.0, 0.0)
+  wait(1s)
+  expect tab.texts(css(".clearance")) == ["2.3 mm to spare"]
+}
+
 test "a touch that's interrupted lets go of the meal" {
   tab = open_game()
   (from, to) = (pixel_of(tab, -40.0, -20.0), pixel_of(tab, 38.0, 20.0))
