@@ -100,6 +100,7 @@ pub view Stage() {
     on.pointermove={if @last_shot is some(shot) { hand.drag(event, shot.zoom) }}
     on.pointerup={hand.release(event)}
     on.pointercancel={hand.release(event)}
+    on.contextmenu={hand.release_for_menu(event)}
     on.wheel={hand.roll_wheel(event)}
   ></canvas>
 }
