@@ -98,6 +98,14 @@ test "a reload in mid-gulp keeps the meal, once" {
   expect belly_list(tab) == ["Tea crate"] and served(tab) == "Wedge of cheese"
 }
 
+// A test can't kill its browser, so this looks at where the meal went.
+test "a meal is saved in the area that outlasts a killed browser" {
+  tab = open_game()
+  fit_crate(tab)
+  wait(1s)
+  expect tab.stored(:unsent, "belly") is some(text) and text.contains("tea_crate")
+}
+
 test "the list is in the order of eating, and the next meal skips what's in it" {
   tab = open_after([:sofa, :cheese])
   fit_crate(tab)
