@@ -9,7 +9,11 @@ import ./rules/serving { Serving }
 const showing_milliseconds = 1600.0
 const gulp_milliseconds = 2400.0
 
-live saved = storage.slot("belly", Belly(), on.outside_change: catch_up())
+// Earlier versions of the page saved here. It's only read, and stands in until the first save.
+live earlier = storage.slot("belly", Belly())
+
+// Only this area outlasts a browser that's killed.
+live saved = storage.slot("belly", @earlier.value, area: :unsent, on.outside_change: catch_up())
 pub live eaten = @saved.value
 
 var on_show = first_serving(@eaten)

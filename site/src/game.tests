@@ -106,6 +106,22 @@ test "a meal is saved in the area that outlasts a killed browser" {
   expect tab.stored(:unsent, "belly") is some(text) and text.contains("tea_crate")
 }
 
+test "a game that an earlier version saved goes on, until it's started over" {
+  tab = open_game()
+  tab.store(:local, "belly", `{"contents":[{"meal":"quartz","pose":{"up":-464}}]}`)
+  tab.reload()
+  expect belly_list(tab) == ["Quartz point"]
+  fit_crate(tab)
+  wait(1s)
+  tab.reload()
+  expect belly_list(tab) == ["Quartz point", "Tea crate"]
+
+  tab.click("Start over")
+  tab.click("Empty it")
+  tab.reload()
+  expect belly_list(tab).is_empty()
+}
+
 test "the list is in the order of eating, and the next meal skips what's in it" {
   tab = open_after([:sofa, :cheese])
   fit_crate(tab)
@@ -128,7 +144,7 @@ test "two tabs that fit the same meal at the same time add it once" {
 
 test "a save that can't be read starts a new game" {
   tab = open_after([:tea_crate])
-  tab.store(:local, "belly", `{"contents":[{"meal":"whale"}]}`)
+  tab.store(:unsent, "belly", `{"contents":[{"meal":"whale"}]}`)
   tab.reload()
   expect belly_list(tab).is_empty() and verdict(tab) == first_verdict
 }
@@ -159,7 +175,7 @@ test "the fish waits for as long as the player keeps adjusting a fit" {
 test "a meal is added after one that another tab saved unheard" {
   tab = open_game()
   fit_crate(tab)
-  tab.store(:local, "belly", save_after([:sofa]), is_heard: false)
+  tab.store(:unsent, "belly", save_after([:sofa]), is_heard: false)
   wait(1s)
   expect served(tab) == "Tea crate" and verdict(tab) == "Down it goes…"
   expect belly_list(tab) == ["Sofa", "Tea crate"]
@@ -168,17 +184,17 @@ test "a meal is added after one that another tab saved unheard" {
 test "there's no gulp for a meal that another tab ate unheard, and its entry stays" {
   tab = open_game()
   fit_crate(tab)
-  tab.store(:local, "belly", save_after([:tea_crate]), is_heard: false)
+  tab.store(:unsent, "belly", save_after([:tea_crate]), is_heard: false)
   wait(1s)
   expect served(tab) == "Wedge of cheese" and verdict(tab).contains("corners stick out")
-  expect tab.stored(:local, "belly") == save_after([:tea_crate])
+  expect tab.stored(:unsent, "belly") == save_after([:tea_crate])
 }
 
 test "a meal isn't given the clearance of the pose that another tab saved over it" {
   tab = open_game()
   fit_crate(tab)
   wait(each(1s, 4s))
-  tab.store(:local, "belly", save_after([:tea_crate]))
+  tab.store(:unsent, "belly", save_after([:tea_crate]))
   wait(3s)
   expect served(tab) == "Wedge of cheese" and verdict(tab).contains("corners stick out")
   expect tab.texts(css(".clearance")) == ["8.2 mm to spare"]
@@ -206,6 +222,6 @@ test "no control but Start over changes what's in the belly" {
   ] {
     tab.click(label)
     expect belly_list(tab) == ["Sofa", "Wedge of cheese"]
-    expect tab.stored(:local, "belly") == save_after([:sofa, :cheese])
+    expect tab.stored(:unsent, "belly") == save_after([:sofa, :cheese])
   }
 }

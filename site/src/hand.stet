@@ -26,8 +26,8 @@ pub fn press(event: PointerEvent) { @pointers.press(event) }
 pub fn release(event: PointerEvent) { @pointers.cancel(event) }
 pub fn release_all() { @pointers = gestures.Pointers.new() }
 
-// A context menu takes the release of a button that's down. A finger that rests asks for a menu too,
-// but its press goes on.
+// A context menu takes the release of a button that's down. A finger that rests asks for a menu
+// too, but its press goes on.
 pub fn release_for_menu(event: PointerEvent) {
   if not event.touch { release_all() }
 }

@@ -1,7 +1,7 @@
 // Steps that the page tests share. The figures that those tests expect were worked out apart from
 // this program, with Rodrigues' rotation formula and by measuring to points along each lip.
 import json
-import test_tabs { BrowserTab, TestColor, css, open_blank_tab, open_tab, wait }
+import test_tabs { BrowserTab, TestColor, css, open_tab, wait }
 import ./rules/belly { Belly, Swallowed }
 import ./rules/meals { Meal, stored_pose }
 
@@ -26,15 +26,15 @@ pub fn save_after(menu: [Meal]) -> Text {
 }
 
 pub fn saved_list(tab: BrowserTab) -> List<Swallowed> {
-  text = tab.stored(:local, "belly") else return []
+  text = tab.stored(:unsent, "belly") else return []
   (json.try_decode<Belly>(text) else panic("the saved belly can't be read")).contents
 }
 
 // Opens a game in which these meals have already been eaten.
 pub fn open_after(menu: [Meal]) -> BrowserTab {
-  tab = open_blank_tab()
-  tab.store(:local, "belly", save_after(menu))
-  tab.visit("/")
+  tab = open_tab("/")
+  tab.store(:unsent, "belly", save_after(menu))
+  tab.reload()
   tab.set_frame_rate(10)
   wait(200ms)
   tab
