@@ -142,6 +142,17 @@ test "two tabs that fit the same meal at the same time add it once" {
   expect [served(first), served(second)].sorted() == ["Tea crate", "Wedge of cheese"]
 }
 
+test "a meal stays in the belly when another tab saves its own at the same moment" {
+  tab = open_game()
+  fit_crate(tab)
+  wait(600ms)
+  tab.store(:unsent, "belly", save_after([:sofa]))
+  wait(3s)
+  expect belly_list(tab) == ["Sofa", "Tea crate"] and verdict(tab) == "Narrowest clearance: 0.5 mm"
+  tab.reload()
+  expect tab.texts(css(".clearance b")) == ["2.0 mm", "0.5 mm"]
+}
+
 test "a save that can't be read starts a new game" {
   tab = open_after([:tea_crate])
   tab.store(:unsent, "belly", `{"contents":[{"meal":"whale"}]}`)
