@@ -1,3 +1,4 @@
+import random
 import test_tabs { css, wait }
 import ./helpers {
   belly_list, first_verdict, fit_crate, open_after, open_game, pixel_of, point_at, press_times,
@@ -151,6 +152,34 @@ test "a meal stays in the belly when another tab saves its own at the same momen
   expect belly_list(tab) == ["Sofa", "Tea crate"] and verdict(tab) == "Narrowest clearance: 0.5 mm"
   tab.reload()
   expect tab.texts(css(".clearance b")) == ["2.0 mm", "0.5 mm"]
+}
+
+test "each meal that either tab swallows is listed once, however stale the other's saves" {
+  set_time_limit(180s)
+  var dice = random.new(each(1, 2, 3)), menu = Meal.all.map(it => it)
+  dice.shuffle(edit menu)
+  tab = open_game()
+  tab.set_frame_rate(1)
+
+  // This is the belly as the other tab knows it.
+  var theirs = List<Meal>()
+  for done, meal in menu {
+    if dice.below(2) == 0 {
+      tab.click("Serve {meal.title}")
+      tab.click("Show me")
+      wait(4s)
+    } else {
+      if dice.below(3) == 0 { theirs = saved_list(tab).map(item => item.meal) }
+      theirs.push(meal)
+      is_heard = dice.below(2) == 0
+      tab.store(:unsent, "belly", save_after(theirs), is_heard: is_heard)
+      if not is_heard { continue }
+    }
+
+    titles = menu[..=done].map(it => copy it.title).sorted()
+    expect belly_list(tab).sorted() == titles
+    expect saved_list(tab).map(item => copy item.meal.title) == belly_list(tab)
+  }
 }
 
 test "a save that can't be read starts a new game" {
