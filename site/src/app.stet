@@ -29,7 +29,7 @@ claim before Serving.begin_gulp(shown) {
 claim never uses Belly.swallow except [game.offer]
 
 // Nothing else is saved, so no other handler can drop or change an entry in the belly's list.
-claim never uses Storage.set except [game.offer, game.empty_belly, sound.toggle]
+claim never uses Storage.set except [game.offer, game.recover_meals, game.empty_belly, sound.toggle]
 
 // The fish waits for a meal to be let go and to come to rest, so it never snatches one mid-move.
 task swallow_what_fits {

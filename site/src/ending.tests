@@ -1,6 +1,7 @@
 import test_tabs { css, wait }
 import ./helpers {
-  belly_list, first_verdict, fit_crate, open_after, open_game, point_at, served, verdict,
+  belly_list, first_verdict, fit_crate, open_after, open_game, point_at, save_after, served,
+  verdict,
 }
 import ./rules/meals { Meal }
 
@@ -48,6 +49,29 @@ test "a tab at the ending starts over when another does" {
   second.click("Empty it")
   wait(200ms)
   expect verdict(first) == first_verdict
+}
+
+test "a tab that hears late of another's starting over brings no meal back" {
+  set_time_limit(120s)
+  other = open_after([:sofa])
+  other.click("Start over")
+  other.click("Empty it")
+  fit_crate(other)
+  wait(1s)
+  new_game = other.stored(:unsent, "belly")
+  other.close()
+
+  tab = open_after([:sofa, :anchor])
+  tab.store(:unsent, "belly", new_game)
+  expect belly_list(tab) == ["Tea crate"] and tab.stored(:unsent, "belly") == new_game
+}
+
+test "clearing the site's data empties the belly for good" {
+  tab = open_after([:sofa])
+  tab.store(:unsent, "belly", none)
+  expect belly_list(tab).is_empty()
+  tab.store(:unsent, "belly", save_after([:anchor]))
+  expect belly_list(tab) == ["Anchor"]
 }
 
 test "a press that the ending cuts short doesn't hold on to the next game's meal" {

@@ -1,4 +1,5 @@
 // The state of play.
+import page
 import storage
 import ./rules/belly { Belly, Swallowed }
 import ./rules/fit
@@ -10,11 +11,14 @@ const showing_milliseconds = 1600.0
 const gulp_milliseconds = 2400.0
 
 // Earlier versions of the page saved here. It's only read, and stands in until the first save.
-live earlier = storage.slot("belly", Belly())
+live old_save = storage.slot("belly", Belly())
 
 // Only this area outlasts a browser that's killed.
-live saved = storage.slot("belly", @earlier.value, area: :unsent, on.outside_change: catch_up())
+live saved = storage.slot("belly", @old_save.value, area: :unsent, on.outside_change: catch_up())
 pub live eaten = @saved.value
+
+// The belly as it was after this tab last fed it, or heard from another.
+var last_seen = @eaten
 
 var on_show = first_serving(@eaten)
 pub live meal = @on_show.meal
@@ -84,6 +88,7 @@ pub fn swallow() {
   var shown = @on_show
   item = Swallowed { meal: shown.meal, pose: shown.held, was_shown: shown.phase == :showing }
   if offer(item) {
+    @last_seen = @eaten
     shown.begin_gulp()
     @on_show = shown
   } else {
@@ -112,12 +117,19 @@ task slide_down {
 }
 
 pub fn empty_belly() {
-  @saved.set(Belly())
+  @saved.set(Belly(feast_id: page.uuid()))
   serve(:tea_crate)
 }
 
+// Storage has no lock, so a tab that saves at the same moment as another overwrites its meal.
+fn recover_meals(earlier: Belly) { @saved.change(it => it.recover(earlier)) }
+
 // Another tab has fed the fish or emptied it, which may leave this one holding the wrong meal.
 fn catch_up() {
+  // If the save has gone altogether, the player has cleared the site's data.
+  if @saved.found is not none and @eaten.has_lost_meals(@last_seen) { recover_meals(@last_seen) }
+  @last_seen = @eaten
+
   is_stale = match @phase {
     :aiming | :showing => @eaten.has(@meal)
     :gulping | :reporting => @just_eaten?.pose != @held

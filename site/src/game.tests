@@ -1,5 +1,5 @@
 import random
-import test_tabs { css, wait }
+import test_tabs { css, role, wait }
 import ./helpers {
   belly_list, first_verdict, fit_crate, open_after, open_game, pixel_of, point_at, press_times,
   save_after, saved_list, served, stage, turn_crate_end_on, verdict,
@@ -251,6 +251,18 @@ test "a meal that couldn't be saved is still listed after the next one" {
   tab.press_in("Show me", "enter")
   wait(4s)
   expect belly_list(tab) == ["Sofa", "Tea crate", "Wedge of cheese"]
+}
+
+// A slot that has failed to save keeps its own value, and stops following other tabs.
+test "a meal that couldn't be saved stays listed, with a notice, and another tab's stays saved" {
+  tab = open_game()
+  tab.set_storage_full(true)
+  fit_crate(tab)
+  wait(1s)
+  tab.set_storage_full(false)
+  tab.store(:unsent, "belly", save_after([:sofa]))
+  expect belly_list(tab) == ["Tea crate"] and tab.has_text(role(:alert), "couldn't be saved")
+  expect tab.stored(:unsent, "belly") == save_after([:sofa])
 }
 
 test "no control but Start over changes what's in the belly" {

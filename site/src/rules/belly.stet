@@ -15,7 +15,8 @@ pub fn Swallowed.clearance(self) -> fit.Gap {
   fit.narrowest_gap(@meal.solid().corners, @pose)
 }
 
-pub type Belly { pub readonly contents: List<Swallowed> = [] }
+// Starting over begins a new feast, which tells an emptied belly from one that has lost a meal.
+pub type Belly { pub readonly contents: List<Swallowed> = [], feast_id: Text = "" }
   // Nothing is in the belly that couldn't have come through the mouth.
   claim every item in @contents { item.meal.fits(item.pose) }
   // No meal is listed twice.
@@ -30,7 +31,7 @@ pub type Belly { pub readonly contents: List<Swallowed> = [] }
 
 pub Belly is Json
 
-pub fn Belly.new() -> Belly { Belly {} }
+pub fn Belly.new(feast_id: Str = "") -> Belly { Belly { feast_id } }
 
 pub fn Belly.has(self, meal: Meal) -> Bool {
   claim result == any item in @contents { item.meal == meal }
@@ -46,6 +47,28 @@ pub fn Belly.swallow(edit self, item: Swallowed) -> Bool {
   if @has(item.meal) or not item.meal.fits(item.pose) { return false }
   @contents.push(item)
   true
+}
+
+// Puts back any meal that was in the belly earlier in this feast, and is missing now.
+pub fn Belly.recover(edit self, earlier: Belly) {
+  claim @feast_id == old @feast_id
+  claim if @feast_id == earlier.feast_id {
+    every item in earlier.contents { @has(item.meal) }
+  } else {
+    identical(self, old self)
+  }
+
+  // Nothing is listed that wasn't swallowed.
+  claim every item in @contents { (old @contents).has(item) or earlier.contents.has(item) }
+
+  if @feast_id != earlier.feast_id { return }
+  for item in earlier.contents {
+    if not @has(item.meal) { @contents.push(item) }
+  }
+}
+
+pub fn Belly.has_lost_meals(self, earlier: Belly) -> Bool {
+  @feast_id == earlier.feast_id and earlier.contents.any(item => not @has(item.meal))
 }
 
 // The first meal from this one on that's still to be eaten, going round to the start if need be.
