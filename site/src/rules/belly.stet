@@ -2,6 +2,7 @@
 import json { Json }
 import ./fit
 import ./meals { Meal }
+import ./mouth { lips }
 import ./pose { Pose }
 
 // A meal, and how it was held as it went down. `was_shown` says that the page found the pose.
@@ -9,6 +10,13 @@ pub data Swallowed { key meal: Meal, pose: Pose, was_shown: Bool = false }
 pub Swallowed is Json
 
 pub fn Swallowed.clearance(self) -> fit.Gap {
+  // It's the narrowest gap of this meal, in the pose that it went down in.
+  claim @meal.solid().corners.has(result.corner) and lips.has(result.lip)
+  claim result.width == result.lip.gap_to(@pose.project(result.corner))
+  claim every corner in @meal.solid().corners {
+    every lip in lips { result.width <= lip.gap_to(@pose.project(corner)) }
+  }
+
   // Nothing that went down is reported to have overlapped a lip.
   claim if @meal.fits(@pose) { result.width >= 0 }
 
