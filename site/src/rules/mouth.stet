@@ -47,6 +47,36 @@ pub fn Lip.gap_to(self, point: Point) -> Int {
   (across * 100).floor_div(@length * point.scale)
 }
 
+// Whether a point is at least `room` inside every side. All three are in parts of `scale`. A
+// slope's equation measures distances 13, 17 or 5 times over, since those are the lengths of
+// (5, 12), (15, 8) and (4, -3).
+spec fn has_room(x: Int, y: Int, room: Int, scale: Int) -> Bool {
+  y - room >= -39 * scale
+    and 5 * max(x, -x) + 12 * y + 13 * room <= 456 * scale
+    and 15 * max(x, -x) + 8 * y + 17 * room <= 724 * scale
+    and 4 * max(x, -x) - 3 * y + 5 * room <= 229 * scale
+}
+
+// A point's smallest gap is all the room that it has, and no more.
+pub proof fn smallest_gap_is_exact(point: Point, hundredths: Int) {
+  claim has_room(100 * point.x, 100 * point.y, hundredths * point.scale, 100 * point.scale)
+    == every lip in lips { lip.gap_to(point) >= hundredths }
+
+  gap_without_division(lips[0], point, hundredths)
+  gap_without_division(lips[1], point, hundredths)
+  gap_without_division(lips[2], point, hundredths)
+  gap_without_division(lips[3], point, hundredths)
+  gap_without_division(lips[4], point, hundredths)
+  gap_without_division(lips[5], point, hundredths)
+  gap_without_division(lips[6], point, hundredths)
+}
+
+proof fn gap_without_division(lip: Lip, point: Point, hundredths: Int) {
+  spec across = (lip.to_x - lip.from_x) * (point.y - lip.from_y * point.scale)
+    - (lip.to_y - lip.from_y) * (point.x - lip.from_x * point.scale)
+  claim (lip.gap_to(point) >= hundredths) == (across * 100 >= hundredths * lip.length * point.scale)
+}
+
 // A point that's exactly on a lip doesn't stick out.
 pub fn sticks_out(point: Point) -> Bool {
   claim result == not is_in_mouth(point.x, point.y, point.scale)
