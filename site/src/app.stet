@@ -25,7 +25,7 @@ claim before Serving.begin_gulp(shown) {
   any Belly.swallow(_, item) returned true { item.meal == shown.meal and item.pose == shown.held }
 }
 
-// That's the saved belly, and not a copy.
+// Only one function feeds a belly. That it feeds the saved one is tested.
 claim never uses Belly.swallow except [game.offer]
 
 // Nothing else is saved, so no other handler can drop or change an entry in the belly's list.
