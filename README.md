@@ -27,8 +27,16 @@ the browser until you press **Start over**.
 The brief left these open:
 - A meal that fits goes down once it has been let go and has rested for half a second.
 - A corner that's exactly on a lip is inside. The teeth fold away, and don't count.
-- The clearance is the least distance from the outline to a lip, shown to a tenth of a millimeter.
+- The clearance is the least distance from the outline to a lip, to the nearest tenth of a
+  millimeter.
 - If another tab eats the meal on show, or saves its own pose for it, this tab serves the next one.
+
+These are questions for the owner:
+- Should a meal's pose be kept until it's swallowed? A reload, or picking another meal, resets it.
+- Should the player be told of a save that can't be read? A new game starts without a word.
+- Should the meal's title have a place of its own? On a wide screen, its words can cross a red dot.
+- Is a notice enough when a save fails? If another tab then saves, this one plays on by itself and
+  saves no more, so a reload loses its unsaved meals.
 
 ## The rules, and what's proved
 
@@ -49,10 +57,12 @@ rounding decides whether a meal fits. These are proved, for calls that return:
 - **Each swallowed meal is added to the belly's list exactly once.**
   - Swallowing adds it to the end, a refusal changes nothing, and no belly lists a meal twice.
   - None of the belly's methods drops, changes or reorders an entry.
-  - The page saves only by three one-line functions, which offer the belly a meal, empty it, and
-    switch the sound. It empties the belly only after a yes.
-- The clearance is the smallest of the gaps between any corner and any lip, and is negative just
-  when the meal doesn't fit.
+  - Recovering puts back every meal that an earlier belly of the same game had, and adds no other.
+  - The page saves only by four one-line functions, which offer the belly a meal, recover its meals,
+    empty it, and switch the sound. It calls the one that empties it only after a yes.
+- A swallowed meal's clearance is the smallest of the gaps between any of its corners and any lip.
+  A corner's smallest gap is its true distance inside the lips, rounded down to a hundredth of a
+  millimeter. The smallest of all is negative just when the meal doesn't fit.
 - A pose puts each corner where its quaternion and its nudge say. Turning a meal keeps each corner
   exactly as far from its middle.
 - The search for the next meal gives one that hasn't been eaten, unless they all have.
@@ -64,18 +74,21 @@ build, which is when the meals are made. And a save is tested against the belly'
 
 These are only tested:
 
-- That one gap has the right size. Its sign is proved. Gaps and flags are compared with a plain
-  model of the geometry, for generated corners and poses.
+- Rounding a clearance to a tenth, which is compared with a plain model of the geometry.
 - That a corner is drawn, in floats, where it's judged to be, and that the facets which face the
   player cover the meal. That's tried for every meal, in generated poses.
 - All that's painted or written. Page tests read back the outline and the red dots of every meal, in
   one pose each. They also read the lips, the stretching belly, the list and each figure, and
-  compare them with answers worked out separately.
-- That each of the three functions that save changes just what it should, since the proofs don't
-  follow a value into the browser's storage. That includes full storage, and refusing a bad save.
+  compare them with answers worked out separately. No verdict or button covers the stage, in five
+  sizes of window.
+- That the belly's skin goes round every meal, in generated orders and poses.
+- That each of the four functions that save changes just what it should, since the proofs don't
+  follow a value into the browser's storage. That includes full storage, refusing a bad save, and
+  carrying on from an earlier version's. The belly is in the area that outlasts a killed browser,
+  though no test kills one.
 - Two tabs playing at once, and that the clearance reported is that of the pose on show. A browser
-  has no lock on its storage, so if two tabs swallow within a few milliseconds, one meal may go back
-  on the menu.
+  has no lock on its storage, so a tab puts back any meal that another has saved over. It has to be
+  open to do that. A Start over within a few milliseconds of another tab's gulp may need repeating.
 - That a meal slides in straight, and that each stored pose has over a millimeter to spare.
 - The controls, the wait before a gulp, and that a meal which fits does go down. Show me is played
   for all twelve.
