@@ -20,9 +20,17 @@ It's written in Stet, whose pages are experimental. It has been tried only in Ch
 | Nudge | Drag with Shift or two fingers, or pick Nudge and drag | W, A, S, D |
 
 Shift makes a key's step a tenth as large. A red dot marks each corner that sticks out, including
-any at the back. **Hint** gives a clue and a ghost of a pose that fits. **Show me** feeds the meal
-for you, and the list marks it as shown. Meals can be eaten in any order, and the belly is saved in
-the browser until you press **Start over**.
+any at the back, and nothing but a dialog or a tooltip ever lies over one. **Hint** gives a clue,
+the outline of a pose that fits, and a small picture of the meal in that pose. **Show me** feeds the
+meal for you, and the list marks it as shown. Meals can be eaten in any order, and the belly is
+saved in the browser until you press **Start over**.
+
+An uneaten meal comes back as you last held it, and goes down if it fits. One that you left during
+Show me comes back as it was just before. **Reset** puts the meal on show back to its first pose,
+and Start over, in any tab, puts back all twelve. Poses belong to the tab, so a reload forgets them.
+
+If the saved belly can't be read, the game goes on without it. A notice says so until it's
+dismissed, or a readable save takes the bad one's place.
 
 The brief left these open:
 - A meal that fits goes down once it has been let go and has rested for half a second.
@@ -31,12 +39,10 @@ The brief left these open:
   millimeter.
 - If another tab eats the meal on show, or saves its own pose for it, this tab serves the next one.
 
-These are questions for the owner:
-- Should a meal's pose be kept until it's swallowed? A reload, or picking another meal, resets it.
-- Should the player be told of a save that can't be read? A new game starts without a word.
-- Should the meal's title have a place of its own? On a wide screen, its words can cross a red dot.
-- Is a notice enough when a save fails? If another tab then saves, this one plays on by itself and
-  saves no more, so a reload loses its unsaved meals.
+It has two limits:
+- When a save fails, there's a notice and no more. If another tab then saves, this one plays on by
+  itself and saves nothing further, so a reload loses its unsaved meals.
+- A Start over within a few milliseconds of another tab's gulp may need repeating.
 
 ## The rules, and what's proved
 
@@ -88,7 +94,7 @@ These are only tested:
   though no test kills one.
 - Two tabs playing at once, and that the clearance reported is that of the pose on show. A browser
   has no lock on its storage, so a tab puts back any meal that another has saved over. It has to be
-  open to do that. A Start over within a few milliseconds of another tab's gulp may need repeating.
+  open to do that.
 - That a meal slides in straight, and that each stored pose has over a millimeter to spare.
 - The controls, the wait before a gulp, and that a meal which fits does go down. Show me is played
   for all twelve.
