@@ -1,4 +1,4 @@
-import test_tabs { BrowserTab, TestColor, css, wait }
+import test_tabs { BoundingBox, BrowserTab, TestColor, css, wait }
 import ./helpers {
   color_at, fit_crate, is_wood, open_game, press_times, stage, turn_crate_end_on, verdict,
 }
@@ -123,6 +123,33 @@ test "on a phone, the flags on a low meal are all above the verdict" {
   shown = scene_in(tab, :tea_crate, Pose { ..Meal.tea_crate.first_pose(), up: -3000 })
   room_below = tab.bounding_box(css(".verdict")).y - tab.bounding_box(stage).y - shown.middle.y
   expect shown.corners.filter(corner => -corner.y * shown.zoom > room_below) == []
+}
+
+// The part of the window that a flag on this place takes up.
+fn Scene.flag_box(self, place: Vec2) -> BoundingBox {
+  picture = @tab.bounding_box(stage)
+  center = vec2(picture.x, picture.y) + @middle + vec2(place.x, -place.y) * @zoom
+  BoundingBox { x: center.x - 6.0, y: center.y - 6.0, width: 12.0, height: 12.0 }
+}
+
+test "the Great Shard's ten flags are clear of its hint, which leaves the mouth where it was" {
+  set_time_limit(120s)
+  tab = open_game()
+  tab.set_frame_rate(1)
+  (width, height) = each((900, 700), (1280, 800), (390, 800), (800, 390))
+  tab.resize(width, height)
+  tab.click("Serve The Great Shard")
+  before = tab.bounding_box(stage)
+  tab.click("Hint")
+  wait(4s)
+  expect verdict(tab) == "10 corners stick out, the worst by 95.0 mm"
+  expect tab.bounding_box(stage) == before
+
+  shown = scene_in(tab, :great_shard, Meal.great_shard.first_pose())
+  expect shown.corners.count(corner => shown.has_flag(corner)) == 10
+  hint = tab.bounding_boxes(css(".tank h2, .span, .advice"))
+  flags = shown.corners.map(corner => shown.flag_box(corner))
+  expect flags.count(flag => hint.any(box => box.overlaps(flag))) == 0
 }
 
 fn expect_stage_uncovered(tab: BrowserTab) {
