@@ -152,25 +152,6 @@ test "the Great Shard's ten flags are clear of its hint, which leaves the mouth 
   expect flags.count(flag => hint.any(box => box.overlaps(flag))) == 0
 }
 
-fn expect_stage_uncovered(tab: BrowserTab) {
-  for (width, height) in [(320, 568), (390, 800), (844, 390), (900, 600), (1280, 800)] {
-    tab.resize(width, height)
-    picture = tab.bounding_box(stage)
-    others = tab.bounding_boxes(css(".verdict, button, header, aside"))
-    expect others.filter(box => box.overlaps(picture)) == []
-  }
-}
-
-test "no verdict, button or panel covers any of the stage, in any window" {
-  tab = open_game()
-  tab.set_frame_rate(2)
-  expect_stage_uncovered(tab)
-  fit_crate(tab)
-  wait(5s)
-  expect tab.is_visible("Next meal")
-  expect_stage_uncovered(tab)
-}
-
 const outline_white = TestColor { r: 228, g: 248, b: 255, a: 255 }
 
 // A slanting line blends with what's beside it, so this looks along it for a pixel that it fills.

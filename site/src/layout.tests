@@ -1,0 +1,67 @@
+// Where things are in the window. The meal, its flags and the lips are all drawn on the stage, so
+// whatever keeps off the stage keeps off them, in any pose.
+import test_tabs { BoundingBox, BrowserTab, css, wait }
+import ./helpers { fit_crate, open_game, stage }
+import ./rules/meals { Meal }
+
+with test_tabs
+
+// These include the smallest window of each layout in style.css.
+const windows = [
+  (320, 568), (390, 800), (568, 320), (667, 375), (844, 390), (895, 512), (896, 512), (900, 600),
+  (1280, 800), (1920, 1080),
+]
+
+// Whatever shows, apart from the stage, what it's in, and a tooltip.
+const all_else = css("body *:not(#stage, :has(#stage), .floating-panel, .floating-panel *)")
+
+fn expect_stage_uncovered(tab: BrowserTab) {
+  for (width, height) in windows {
+    tab.resize(width, height)
+    picture = tab.bounding_box(stage)
+    expect tab.bounding_boxes(all_else).filter(box => box.overlaps(picture)) == []
+    expect not tab.overflows_horizontally(css("html, .tank hgroup"))
+  }
+}
+
+test "nothing covers any of the stage, in any window" {
+  set_time_limit(120s)
+  tab = open_game()
+  tab.set_frame_rate(2)
+  expect_stage_uncovered(tab)
+  tab.click("Hint")
+  expect_stage_uncovered(tab)
+  fit_crate(tab)
+  wait(5s)
+  expect tab.is_visible("Next meal")
+  expect_stage_uncovered(tab)
+}
+
+// Where the stage is on the page, however far that has been scrolled.
+fn stage_on_page(tab: BrowserTab) -> BoundingBox {
+  box = tab.bounding_box(stage)
+  BoundingBox { ..box, y: box.y - tab.bounding_box(css("main")).y }
+}
+
+test "no meal's hint moves or resizes the stage, in any window" {
+  set_time_limit(240s)
+  tab = open_game()
+  tab.set_frame_rate(1)
+  for (width, height) in windows {
+    tab.resize(width, height)
+    for meal in Meal.all {
+      tab.click("Serve {meal.title}")
+      before = stage_on_page(tab)
+      tab.click("Hint")
+      expect stage_on_page(tab) == before
+    }
+  }
+}
+
+// When the words lay over it, the stage was 883 by 585 pixels. Its tighter side sets the zoom.
+test "at 1280 by 800, giving the words a place costs the mouth a tenth at most, in any pose" {
+  tab = open_game()
+  tab.resize(1280, 800)
+  box = tab.bounding_box(stage)
+  expect box.width >= 0.9 * 883.2 and box.height >= 0.9 * 584.8
+}
