@@ -18,8 +18,10 @@ h2 { font-family: var(--font-heading) }
 main {
   display: grid;
   grid-template:
-    "header belly" auto
-    "tank belly" minmax(0, 1fr)
+    "header words" auto
+    "stage words" auto
+    "stage belly" minmax(0, 1fr)
+    "outcome belly" auto
     "controls belly" auto
     "meals belly" auto
     / minmax(0, 1fr) clamp(20rem, 31vw, 34rem);
@@ -41,40 +43,44 @@ main > header > button:not(:hover) { background: none }
 h1 { margin: 0 auto 0 0; font-size: 1.35rem; font-weight: 400 }
 h1 em { color: var(--glow); font-size: 1.3em; font-weight: 700 }
 
-.tank {
-  grid-area: tank;
-  position: relative;
-  display: grid;
-  grid-template: minmax(0, 1fr) auto / minmax(0, 1fr);
-  background: var(--water);
-}
+/* Each of its parts has a place of its own in main's grid, so that none can lie over the stage. */
+.feeding { display: contents }
 
-.tank hgroup {
-  position: absolute;
-  top: 1rem;
-  left: 1.25rem;
-  text-shadow: 0 1px 6px var(--abyss);
-  pointer-events: none;
+.feeding hgroup {
+  grid-area: words;
+  padding: 0.6rem 1rem 0.75rem;
+  border-left: var(--hairline);
 }
 
 .tank h2 { font-size: 1.9rem }
 
-.tank .advice {
-  max-width: 12.5rem;
-  margin-top: 0.6rem;
+.advice {
+  display: grid;
+  margin-top: 0.4rem;
   color: #dcecff;
   font-size: 1rem;
   line-height: 1.35;
 }
 
-.tank .clue { color: #ffe066 }
+.advice::after { content: attr(data-room-for); visibility: hidden }
+.advice > span, .advice::after { grid-area: 1 / 1 }
+.advice.clue { color: #ffe066 }
 .tank:has(.gulping, .reporting) .advice { visibility: hidden }
 
-#stage { display: block; width: 100%; height: 100%; cursor: grab; touch-action: none }
+#stage {
+  grid-area: stage;
+  width: 100%;
+  height: 100%;
+  background: var(--water);
+  cursor: grab;
+  touch-action: none;
+}
+
 #stage.held { cursor: grabbing }
 
-/* This is below the stage, where it can't hide a flag. It keeps room for its button. */
+/* This keeps room for its button. */
 .outcome {
+  grid-area: outcome;
   display: flex;
   flex-wrap: wrap;
   align-items: center;
@@ -82,7 +88,6 @@ h1 em { color: var(--glow); font-size: 1.3em; font-weight: 700 }
   gap: 0 1.25rem;
   min-height: 3.5rem;
   padding: 0.25rem 0.5rem;
-  background: var(--abyss);
 }
 
 .outcome button {
@@ -177,7 +182,14 @@ aside > p { margin: 0; padding: 0 1rem 1rem }
 .clearance b { color: var(--fits); font-variant-numeric: tabular-nums; font-weight: 600 }
 aside > button { flex: none; margin: auto 1rem 0.6rem }
 
-.ending { grid-area: tank / tank / meals / meals }
+.ending {
+  grid-area: stage / stage / meals / meals;
+  display: grid;
+  grid-template: auto minmax(0, 1fr) auto / minmax(0, 1fr);
+  background: var(--water);
+}
+
+.ending hgroup { padding: 0.6rem 1.25rem 0 }
 .ending .side-view { height: 100%; background: none }
 
 .ending dl {
@@ -203,10 +215,10 @@ dialog { border: var(--hairline); background: #0a1530 }
 .help h2 { outline: none }
 .help b { color: var(--glow) }
 
-/* On a narrow screen everything is in one column, and no words lie over the meal. */
+/* On a narrow screen everything is in one column. */
 @media (width < 56rem) {
   main {
-    grid-template: "header" "tank" "controls" "meals" "belly" 1fr / minmax(0, 1fr);
+    grid-template: "header" "words" "stage" "outcome" "controls" "meals" "belly" 1fr / minmax(0, 1fr);
     height: auto;
     min-height: 100dvh;
   }
@@ -215,24 +227,17 @@ dialog { border: var(--hairline); background: #0a1530 }
   h1 { font-size: 1.15rem }
 
   .tank hgroup {
-    position: static;
     display: flex;
     flex-flow: row wrap;
     align-items: baseline;
     justify-content: space-between;
     gap: 0;
-    padding: 0.6rem 1rem 0;
+    padding: 0.5rem 1rem 0.25rem;
+    border-left: none;
   }
 
   .tank h2 { font-size: 1.35rem }
-
-  .tank .advice {
-    width: 100%;
-    max-width: none;
-    min-height: 2lh;
-    margin-top: 0.1rem;
-    font-size: 0.9rem;
-  }
+  .advice { width: 100%; min-height: 2lh; margin-top: 0.1rem; font-size: 0.9rem }
 
   #stage { height: clamp(14rem, 100svh - 20rem, 110vw) }
   .outcome { min-height: 0 }

@@ -55,7 +55,7 @@ view Page() {
 }
 
 view Feeding() {
-  <section class="tank" aria-label="The mouth">
+  <section class="tank feeding" aria-label="The mouth">
     <hgroup>
       <h2>{game.meal.title}</h2>
       <p class="span">"{game.meal.solid().span().to_fixed(0)} mm from end to end"</p>

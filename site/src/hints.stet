@@ -34,9 +34,17 @@ table clue(meal: Meal) -> Str {
   :great_shard   => "Bring the two tips nearly into line, and point the bend at the side of the mouth."
 }
 
+// This keeps room for the words that aren't showing, so that a hint can't push the stage down.
 pub view Advice() {
-  <p class="advice" class.clue={game.has_hint} aria-live="polite">
-    if game.has_hint { {clue(game.meal)} } else { {introduction(game.meal)} }
+  <p
+    class="advice"
+    class.clue={game.has_hint}
+    aria-live="polite"
+    data-room-for={if game.has_hint { introduction(game.meal) } else { clue(game.meal) }}
+  >
+    <span>
+      if game.has_hint { {clue(game.meal)} } else { {introduction(game.meal)} }
+    </span>
   </p>
 }
 
