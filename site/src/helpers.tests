@@ -81,5 +81,7 @@ pub fn point_at(tab: BrowserTab, x: F64, y: F64) {
   tab.point_at(stage, left, top)
 }
 
+pub const flag_red = TestColor { r: 255, g: 64, b: 96, a: 255 }
+
 // Nothing but a meal is brown.
 pub fn is_wood(color: TestColor) -> Bool { color.r > color.g > color.b }

@@ -1,7 +1,10 @@
 // Where things are in the window. The meal, its flags and the lips are all drawn on the stage, so
 // whatever keeps off the stage keeps off them, in any pose.
 import test_tabs { BoundingBox, BrowserTab, css, wait }
-import ./helpers { fit_crate, open_game, stage }
+import ./helpers {
+  color_at, first_verdict, fit_crate, flag_red, open_game, pixel_of, stage, verdict,
+}
+import ./plain_geometry { place_of }
 import ./rules/meals { Meal }
 
 with test_tabs
@@ -64,4 +67,37 @@ test "at 1280 by 800, giving the words a place costs the mouth a tenth at most, 
   tab.resize(1280, 800)
   box = tab.bounding_box(stage)
   expect box.width >= 0.9 * 883.2 and box.height >= 0.9 * 584.8
+}
+
+const for_play = ["Tumble", "Spin", "Nudge", "Reset", "Hint", "Show me", stage, css(".verdict")]
+
+// Those of these that aren't wholly in the window, which mustn't have been scrolled.
+fn out_of_sight(tab: BrowserTab, targets: [Text], width: Int, height: Int) -> List<Text> {
+  expect tab.bounding_box(css("main")).y == 0.0
+  targets.filter(target => {
+    box = tab.bounding_box(target)
+    min(box.x, box.y) < 0.0 or box.x + box.width > F64(width) or box.y + box.height > F64(height)
+  })
+}
+
+test "a phone that's held sideways has a large mouth and all that's needed in sight" {
+  set_time_limit(120s)
+  tab = open_game()
+  tab.set_frame_rate(1)
+  (width, height) = each((800, 390), (667, 375))
+  tab.resize(width, height)
+  wait(4s)
+  expect out_of_sight(tab, for_play, width, height) == [] and verdict(tab) == first_verdict
+
+  // The flags show that the stage is drawn at the scale that's measured here.
+  expect pixel_of(tab, 52.0, 0.0).0 - pixel_of(tab, -52.0, 0.0).0 >= 140.0
+  for corner in Meal.tea_crate.solid().corners {
+    place = place_of(corner, Meal.tea_crate.first_pose())
+    expect color_at(tab, place.x, place.y) == flag_red
+  }
+
+  tab.click("Show me")
+  wait(9s)
+  expect verdict(tab) == "Narrowest clearance: 8.2 mm"
+  expect out_of_sight(tab, [stage, css(".verdict"), "Next meal"], width, height) == []
 }

@@ -1,13 +1,11 @@
 import test_tabs { BoundingBox, BrowserTab, TestColor, css, wait }
 import ./helpers {
-  color_at, fit_crate, is_wood, open_game, press_times, stage, turn_crate_end_on, verdict,
+  color_at, fit_crate, flag_red, is_wood, open_game, press_times, stage, turn_crate_end_on, verdict,
 }
 import ./plain_geometry { Side, beyond, hull_of, mouth, place_of }
 import ./rules/meals { Meal }
 
 with test_tabs
-
-const flag_red = TestColor { r: 255, g: 64, b: 96, a: 255 }
 
 test "a flag is drawn on the corner that sticks out, and on no other" {
   tab = open_game()
