@@ -101,3 +101,27 @@ test "a phone that's held sideways has a large mouth and all that's needed in si
   expect verdict(tab) == "Narrowest clearance: 8.2 mm"
   expect out_of_sight(tab, [stage, css(".verdict"), "Next meal"], width, height) == []
 }
+
+test "on any phone that's held sideways, every meal can be played without scrolling" {
+  set_time_limit(180s)
+  tab = open_game()
+  tab.set_frame_rate(1)
+  phones = [(568, 320), (640, 360), (667, 375), (800, 390), (932, 430)]
+  for meal in Meal.all {
+    // The page is wide while a meal is picked, so that picking it can't be what scrolls.
+    tab.resize(1280, 800)
+    tab.click("Serve {meal.title}")
+    tab.click("Hint")
+    for (width, height) in phones {
+      tab.resize(width, height)
+      expect out_of_sight(tab, for_play + [css(".advice")], width, height) == []
+    }
+  }
+
+  tab.click("Show me")
+  wait(9s)
+  for (width, height) in phones {
+    tab.resize(width, height)
+    expect out_of_sight(tab, for_play + ["Next meal"], width, height) == []
+  }
+}
