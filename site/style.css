@@ -215,8 +215,8 @@ dialog { border: var(--hairline); background: #0a1530 }
 .help h2 { outline: none }
 .help b { color: var(--glow) }
 
-/* On a narrow screen everything is in one column. */
-@media (width < 56rem) {
+/* On a narrow or a short screen, things are smaller and in one column. */
+@media (width < 56rem), (height < 32rem) {
   main {
     grid-template: "header" "words" "stage" "outcome" "controls" "meals" "belly" 1fr / minmax(0, 1fr);
     height: auto;
@@ -248,11 +248,39 @@ dialog { border: var(--hairline); background: #0a1530 }
   .controls button { flex: 1; min-height: 2.4rem }
   .meals { grid-template-columns: repeat(6, minmax(0, 1fr)) }
 
-  /* The buttons make way during a gulp, so that the side view is in sight. */
-  main:has(.gulping, .reporting) :is(.controls, .meals) { display: none }
-
   aside { border-left: none }
   .side-view { height: min(62vw, 20rem) }
   .ending { display: block }
-  .ending .side-view { height: 90vw }
+  .ending .side-view { height: min(90vw, 70svh) }
+}
+
+/* In one column, the buttons make way during a gulp, so that the side view is in sight. */
+@media (width < 34rem), (width < 56rem) and (height >= 32rem) {
+  main:has(.gulping, .reporting) :is(.controls, .meals) { display: none }
+}
+
+/* A phone that's held sideways has the stage and the menu as high as its screen, and the rest of
+   what's needed for play beside the stage. */
+@media (width >= 34rem) and (height < 32rem) {
+  main:has(.feeding) {
+    grid-template:
+      "stage header" auto
+      "stage words" 1fr
+      "stage outcome" min-content
+      "stage controls" auto
+      "meals meals" auto
+      "belly belly" auto
+      / minmax(0, 1fr) clamp(20rem, 45vw, 24rem);
+  }
+
+  main > header { padding-block: 0.15rem }
+  .feeding hgroup { align-content: start }
+  .feeding:has(.gulping, .reporting) .advice { display: none }
+  #stage { height: calc(100svh - 3.4rem) }
+  .outcome { gap: 0 0.75rem; padding-block: 0 0.35rem }
+  .outcome button { min-height: 2.4rem }
+  .controls { gap: 0.1rem; padding-block: 0.25rem }
+  .controls button { min-height: 2.2rem }
+  .meals { grid-template-columns: repeat(12, minmax(0, 1fr)); padding-block: 0.3rem }
+  .meals button { padding: 0.1rem 0 }
 }

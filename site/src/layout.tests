@@ -11,7 +11,7 @@ with test_tabs
 
 // These include the smallest window of each layout in style.css.
 const windows = [
-  (320, 568), (390, 800), (568, 320), (667, 375), (844, 390), (895, 512), (896, 512), (900, 600),
+  (320, 568), (390, 800), (544, 320), (667, 375), (844, 390), (895, 512), (896, 512), (900, 600),
   (1280, 800), (1920, 1080),
 ]
 
