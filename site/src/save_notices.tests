@@ -1,5 +1,6 @@
 import test_tabs { BrowserTab, css, open_tab, role, wait }
-import ./helpers { belly_list, fit_crate, verdict }
+import ./helpers { belly_list, fit_crate, save_after, verdict }
+import ./rules/meals { Meal }
 
 with test_tabs
 
@@ -29,4 +30,71 @@ test "a save that can't be read has a notice, until a meal is saved in its place
   expect verdict(tab) == "Narrowest clearance: 0.5 mm" and not has_notice(tab)
   tab.reload()
   expect belly_list(tab) == ["Tea crate"] and not has_notice(tab)
+}
+
+const bad_saves: List<Text> = [
+  bad_save,
+  "",
+  `{"contents":[{"meal":"quartz","po`,
+  `{"contents":[{"meal":"quartz","pose":{"up":4000}}]}`,
+  `{"contents":[{"meal":"quartz","pose":{"up":-464}},{"meal":"quartz","pose":{"up":-464}}]}`,
+]
+
+const earliest_save = `{"contents":[{"meal":"quartz","pose":{"up":-464}}]}`
+
+test "there's a notice just when the newest save can't be read, wherever it's kept" {
+  set_time_limit(180s)
+  tab = open_with(none)
+  expect not has_notice(tab)
+
+  good_saves: List<Text> = [earliest_save, save_after([]), save_after(Meal.all)]
+  for save in bad_saves + good_saves {
+    places: List<(Text?, Text?)> = [
+      (save, none),
+      (none, save),
+      (save, earliest_save),
+      (save, bad_save),
+    ]
+    for (newer, earlier) in places {
+      tab.store(:unsent, "belly", newer)
+      tab.store(:local, "belly", earlier)
+      tab.reload()
+      expect has_notice(tab) == bad_saves.has(save)
+    }
+  }
+}
+
+test "the notice follows another tab's saves, and dismissing it doesn't hide the next" {
+  tab = open_with(save_after([:sofa]))
+  tab.store(:unsent, "belly", bad_save)
+  expect has_notice(tab) and belly_list(tab).is_empty()
+  tab.store(:unsent, "belly", save_after([:anchor]))
+  expect not has_notice(tab) and belly_list(tab) == ["Anchor"]
+
+  tab.store(:unsent, "belly", bad_save)
+  tab.click("Dismiss")
+  expect not has_notice(tab) and tab.stored(:unsent, "belly") == bad_save
+  tab.store(:unsent, "belly", save_after([:anchor]))
+  tab.store(:unsent, "belly", bad_save)
+  expect has_notice(tab)
+}
+
+test "the keys still move the meal once the notice is dismissed" {
+  tab = open_with(bad_save)
+  tab.press_in("Dismiss", "enter")
+  fit_crate(tab)
+  expect verdict(tab) == "It fits!" and not has_notice(tab)
+}
+
+test "the notice stays when the save that would replace the bad one fails" {
+  tab = if each(true, false) {
+    open_with(bad_save)
+  } else {
+    open_with(none, earlier_save: bad_save)
+  }
+
+  tab.set_storage_full(true)
+  fit_crate(tab)
+  wait(1s)
+  expect belly_list(tab) == ["Tea crate"] and has_notice(tab)
 }
