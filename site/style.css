@@ -20,6 +20,7 @@ main {
   grid-template:
     "header words" auto
     "stage words" auto
+    "stage notices" auto
     "stage belly" minmax(0, 1fr)
     "outcome belly" auto
     "controls belly" auto
@@ -42,6 +43,23 @@ main > header > button:not(:hover) { background: none }
 
 h1 { margin: 0 auto 0 0; font-size: 1.35rem; font-weight: 400 }
 h1 em { color: var(--glow); font-size: 1.3em; font-weight: 700 }
+
+.save-notices { grid-area: notices }
+
+.save-notices [role="alert"] {
+  display: flex;
+  align-items: center;
+  justify-content: space-between;
+  gap: 0.75rem;
+  margin: 0;
+  padding: 0.35rem 1rem;
+  background: #4a2c10;
+  color: #ffe9c9;
+  font-size: 0.875rem;
+  line-height: 1.3;
+}
+
+.save-notices button { flex: none; color: inherit; text-decoration: underline }
 
 /* Each of its parts has a place of its own in main's grid, so that none can lie over the stage. */
 .feeding { display: contents }
@@ -218,7 +236,8 @@ dialog { border: var(--hairline); background: #0a1530 }
 /* On a narrow or a short screen, things are smaller and in one column. */
 @media (width < 56rem), (height < 32rem) {
   main {
-    grid-template: "header" "words" "stage" "outcome" "controls" "meals" "belly" 1fr / minmax(0, 1fr);
+    grid-template:
+      "header" "notices" "words" "stage" "outcome" "controls" "meals" "belly" 1fr / minmax(0, 1fr);
     height: auto;
     min-height: 100dvh;
   }
@@ -266,6 +285,7 @@ dialog { border: var(--hairline); background: #0a1530 }
     grid-template:
       "stage header" auto
       "stage words" 1fr
+      "stage notices" auto
       "stage outcome" min-content
       "stage controls" auto
       "meals meals" auto

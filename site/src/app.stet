@@ -11,6 +11,7 @@ import ./keys
 import ./menu { Menu }
 import ./rules/belly { Belly }
 import ./rules/serving { Serving }
+import ./save_notices { SaveNotices }
 import ./sound { SoundButton, Speaker, WebAudio }
 import ./stage { Stage }
 import ./verdict { Verdict }
@@ -47,6 +48,7 @@ view Page() {
       <SoundButton/>
       <Help/>
     </header>
+    <SaveNotices/>
     if game.phase == :full { <Ending/> } else { <Feeding/> }
     <BellyPanel/>
     <dialog.ConfirmDialog/>

@@ -17,6 +17,17 @@ live old_save = storage.slot("belly", Belly())
 live saved = storage.slot("belly", @old_save.value, area: :unsent, on.outside_change: catch_up())
 pub live eaten = @saved.value
 
+// Whether the old save has been replaced. A slot's `found` also holds what it has failed to save.
+var has_new_save = @saved.found is not none
+pub live is_save_unreadable = @saved.is_unreadable or (@old_save.is_unreadable and not @has_new_save)
+
+task watch_for_new_save {
+  run while not @saved.has_failed
+  restart on @saved.found
+
+  @has_new_save = @saved.found is not none
+}
+
 // The belly as it was after this tab last fed it, or heard from another.
 var last_seen = @eaten
 

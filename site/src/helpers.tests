@@ -25,6 +25,8 @@ pub fn save_after(menu: [Meal]) -> Text {
   json.encode(eaten)
 }
 
+pub const bad_save = `{"contents":[{"meal":"whale"}]}`
+
 pub fn saved_list(tab: BrowserTab) -> List<Swallowed> {
   text = tab.stored(:unsent, "belly") else return []
   (json.try_decode<Belly>(text) else panic("the saved belly can't be read")).contents

@@ -1,8 +1,8 @@
 // Where things are in the window. The meal, its flags and the lips are all drawn on the stage, so
 // whatever keeps off the stage keeps off them, in any pose.
-import test_tabs { BoundingBox, BrowserTab, css, wait }
+import test_tabs { BoundingBox, BrowserTab, css, role, wait }
 import ./helpers {
-  color_at, first_verdict, fit_crate, flag_red, open_game, pixel_of, stage, verdict,
+  bad_save, color_at, first_verdict, fit_crate, flag_red, open_game, pixel_of, stage, verdict,
 }
 import ./plain_geometry { place_of }
 import ./rules/meals { Meal }
@@ -33,6 +33,8 @@ test "nothing covers any of the stage, in any window" {
   tab.set_frame_rate(2)
   expect_stage_uncovered(tab)
   tab.click("Hint")
+  tab.store(:unsent, "belly", bad_save)
+  expect tab.is_visible("Dismiss")
   expect_stage_uncovered(tab)
   fit_crate(tab)
   wait(5s)
@@ -123,5 +125,16 @@ test "on any phone that's held sideways, every meal can be played without scroll
   for (width, height) in phones {
     tab.resize(width, height)
     expect out_of_sight(tab, for_play + ["Next meal"], width, height) == []
+  }
+}
+
+test "the notice of a bad save is in sight, and leaves room to play" {
+  tab = open_game()
+  tab.set_frame_rate(1)
+  tab.store(:unsent, "belly", bad_save)
+  tab.click("Hint")
+  for (width, height) in [(390, 800), (667, 375), (800, 390), (900, 700), (1280, 800)] {
+    tab.resize(width, height)
+    expect out_of_sight(tab, for_play + [role(:alert)], width, height) == []
   }
 }

@@ -1,10 +1,8 @@
 import test_tabs { BrowserTab, css, open_tab, role, wait }
-import ./helpers { belly_list, fit_crate, save_after, verdict }
+import ./helpers { bad_save, belly_list, fit_crate, save_after, verdict }
 import ./rules/meals { Meal }
 
 with test_tabs
-
-const bad_save = `{"contents":[{"meal":"whale"}]}`
 
 // Earlier versions of the page saved in the other area.
 fn open_with(save: Str?, earlier_save: Str? = none) -> BrowserTab {
@@ -16,13 +14,17 @@ fn open_with(save: Str?, earlier_save: Str? = none) -> BrowserTab {
   tab
 }
 
+fn open_with_bad_save() -> BrowserTab {
+  if each(true, false) { open_with(bad_save) } else { open_with(none, earlier_save: bad_save) }
+}
+
 // A screen reader announces an alert.
 fn has_notice(tab: BrowserTab) -> Bool {
   tab.texts(role(:alert)).any(text => text.starts_with("Your saved belly couldn't be read"))
 }
 
 test "a save that can't be read has a notice, until a meal is saved in its place" {
-  tab = open_with(bad_save)
+  tab = open_with_bad_save()
   expect has_notice(tab) and tab.texts(css(".tally")) == ["0 of 12 meals · 0.00 liters"]
   fit_crate(tab)
   expect has_notice(tab)
@@ -67,14 +69,16 @@ test "there's a notice just when the newest save can't be read, wherever it's ke
 test "the notice follows another tab's saves, and dismissing it doesn't hide the next" {
   tab = open_with(save_after([:sofa]))
   tab.store(:unsent, "belly", bad_save)
-  expect has_notice(tab) and belly_list(tab).is_empty()
-  tab.store(:unsent, "belly", save_after([:anchor]))
-  expect not has_notice(tab) and belly_list(tab) == ["Anchor"]
+
+  // A tab that's open keeps the belly that it last read.
+  expect has_notice(tab) and belly_list(tab) == ["Sofa"]
+  tab.store(:unsent, "belly", save_after([:sofa, :anchor]))
+  expect not has_notice(tab) and belly_list(tab) == ["Sofa", "Anchor"]
 
   tab.store(:unsent, "belly", bad_save)
   tab.click("Dismiss")
   expect not has_notice(tab) and tab.stored(:unsent, "belly") == bad_save
-  tab.store(:unsent, "belly", save_after([:anchor]))
+  tab.store(:unsent, "belly", save_after([:sofa, :anchor]))
   tab.store(:unsent, "belly", bad_save)
   expect has_notice(tab)
 }
@@ -87,12 +91,7 @@ test "the keys still move the meal once the notice is dismissed" {
 }
 
 test "the notice stays when the save that would replace the bad one fails" {
-  tab = if each(true, false) {
-    open_with(bad_save)
-  } else {
-    open_with(none, earlier_save: bad_save)
-  }
-
+  tab = open_with_bad_save()
   tab.set_storage_full(true)
   fit_crate(tab)
   wait(1s)

@@ -1,0 +1,20 @@
+// Tells the player of any trouble with the saved belly.
+import ./game
+
+pub view SaveNotices() {
+  <div class="save-notices">
+    if game.is_save_unreadable { <UnreadableNotice/> }
+  </div>
+}
+
+// This starts afresh for each bad save that follows a good one.
+view UnreadableNotice() {
+  var is_dismissed = false
+
+  if not @is_dismissed {
+    <p role="alert">
+      <span>"Your saved belly couldn't be read, so the game goes on without it."</span>
+      <button class="link" on.click={@is_dismissed = true}>"Dismiss"</button>
+    </p>
+  }
+}
