@@ -138,3 +138,19 @@ test "the notice of a bad save is in sight, and leaves room to play" {
     expect out_of_sight(tab, for_play + [role(:alert)], width, height) == []
   }
 }
+
+test "the notice of a failed save is in sight, and covers none of the stage" {
+  set_time_limit(120s)
+  tab = open_game()
+  tab.set_frame_rate(2)
+  tab.set_storage_full(true)
+  fit_crate(tab)
+  wait(5s)
+  tab.press("enter")
+  expect tab.has_text(role(:alert), "couldn't be saved")
+  expect_stage_uncovered(tab)
+  for (width, height) in [(390, 800), (667, 375), (800, 390), (900, 700), (1280, 800)] {
+    tab.resize(width, height)
+    expect out_of_sight(tab, for_play + [role(:alert)], width, height) == []
+  }
+}
