@@ -46,7 +46,7 @@ h1 em { color: var(--glow); font-size: 1.3em; font-weight: 700 }
 
 .save-notices { grid-area: notices }
 
-.save-notices [role="alert"] {
+.save-notices :is([role="alert"], [role="status"]) {
   display: flex;
   align-items: center;
   justify-content: space-between;
@@ -59,7 +59,7 @@ h1 em { color: var(--glow); font-size: 1.3em; font-weight: 700 }
   line-height: 1.3;
 }
 
-.save-notices button { flex: none; color: inherit; text-decoration: underline }
+.save-notices button { flex: none; background: #6b4118; color: inherit }
 
 /* Each of its parts has a place of its own in main's grid, so that none can lie over the stage. */
 .feeding { display: contents }

@@ -1,9 +1,13 @@
 // Tells the player of any trouble with the saved belly.
+import notices { Notices }
 import ./game
 
 pub view SaveNotices() {
   <div class="save-notices">
     if game.is_save_unreadable { <UnreadableNotice/> }
+    // Stet's own notices, as of a failed save, would otherwise float over the stage.
+    <Notices/>
+    <Notices status/>
   </div>
 }
 
@@ -14,7 +18,7 @@ view UnreadableNotice() {
   if not @is_dismissed {
     <p role="alert">
       <span>"Your saved belly couldn't be read, so the game goes on without it."</span>
-      <button class="link" on.click={@is_dismissed = true}>"Dismiss"</button>
+      <button on.click={@is_dismissed = true}>"Dismiss"</button>
     </p>
   }
 }
