@@ -35,7 +35,7 @@ claim never uses Storage.set except [game.offer, game.recover_meals, game.empty_
 // The fish waits for a meal to be let go and to come to rest, so it never snatches one mid-move.
 task swallow_what_fits {
   run while game.can_swallow and not hand.is_holding
-  restart on game.held
+  restart on game.meal, game.held
 
   await sleep(500ms)
   game.swallow()

@@ -9,7 +9,7 @@ pub action ask_to_start_over() {
 
   is_sure = await dialog.confirm(
     "Empty the belly?",
-    detail: "Every meal goes back on the menu, and your clearances are forgotten.",
+    detail: "Every meal goes back on the menu, and your poses and clearances are forgotten.",
     accept: "Empty it",
     is_destructive: true,
   )

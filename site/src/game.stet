@@ -88,7 +88,7 @@ pub fn serve(wanted: Meal) {
     return
   }
 
-  @on_show = Serving(next)
+  @on_show.switch_to(next)
   @has_hint = false
   @gulp = 0.0
 }
@@ -97,7 +97,7 @@ pub fn serve(wanted: Meal) {
 pub fn swallow() {
   // Saving may run `catch_up`, so this holds on to the meal that's offered.
   var shown = @on_show
-  item = Swallowed { meal: shown.meal, pose: shown.held, was_shown: shown.phase == :showing }
+  item = Swallowed { meal: shown.meal, pose: shown.held, was_shown: shown.phase != :aiming }
   if offer(item) {
     @last_seen = @eaten
     shown.begin_gulp()
@@ -110,6 +110,9 @@ pub fn swallow() {
 // Returns whether the saved belly took the meal.
 fn offer(item: Swallowed) -> Bool {
   proved require item.meal == @on_show.meal and item.pose == @on_show.held
+
+  // No pose is listed as the player's unless it's how they last held that meal.
+  proved require item.was_shown or item.pose == @on_show.own_pose(item.meal)
   claim if result { item.meal.fits(item.pose) }
 
   @saved.change(it => it.swallow(item))
@@ -129,6 +132,7 @@ task slide_down {
 
 pub fn empty_belly() {
   @saved.set(Belly(feast_id: page.uuid()))
+  @on_show.forget_poses()
   serve(:tea_crate)
 }
 

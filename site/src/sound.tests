@@ -23,6 +23,21 @@ test "there's one chime when a meal fits, and one gulp as it goes down" {
   expect pitches_heard() == [880.0, 340.0, 90.0, 520.0]
 }
 
+test "each meal that comes back fitting has its chime" {
+  set_time_limit(120s)
+  tab = open_game()
+  for title in ["Tea crate", "Quartz point"] {
+    tab.click("Serve {title}")
+    press_times(tab, "s", 2)
+    press_times(tab, "up", 8)
+    press_times(tab, "right", 9)
+  }
+
+  expect pitches_heard() == [880.0, 880.0]
+  tab.click("Serve Tea crate")
+  expect pitches_heard() == [880.0, 880.0, 880.0]
+}
+
 test "nothing is heard with the sound off" {
   tab = open_game()
   tab.click("Sound")

@@ -1,15 +1,20 @@
-// The meal that's on show, how it's held, and how far it has got.
+// The meal that's on show, how it's held and how far it has got, and how the others were left.
 import ./meals { Meal }
 import ./pose { Pose }
 
 pub type Phase = aiming | showing | gulping | reporting | full
 
-pub type Serving { pub readonly meal: Meal, pub readonly held: Pose, pub readonly phase: Phase }
+pub type Serving {
+  pub readonly meal: Meal,
+  pub readonly held: Pose,
+  pub readonly phase: Phase,
+  moved: Map<Meal, Pose> = Map(),  // This is how the player last held each meal that they've moved.
+}
   // No meal is seen to go down, or has a clearance reported, while any of it sticks out.
   claim if @phase is :gulping | :reporting { @meal.fits(@held) }
   // There's no other way into a gulp, and the meal and its pose stay as they are during one.
   claim every method except [begin_gulp] {
-    if @phase == :gulping { identical(self, old self) }
+    if @phase == :gulping { old @phase == :gulping and @meal == old @meal and @held == old @held }
   }
   // A report follows a gulp of the same meal in the same pose.
   claim every method {
@@ -17,15 +22,53 @@ pub type Serving { pub readonly meal: Meal, pub readonly held: Pose, pub readonl
       (old @phase) is :gulping | :reporting and @meal == old @meal and @held == old @held
     }
   }
+  // The player is only ever handed a meal in a pose of their own, and never one that Show me found.
+  claim if @phase == :aiming { @held == @own_pose(@meal) }
+  // Switching meals and Show me leave every such pose as it was.
+  claim every method except [move_by_hand, begin_gulp, forget_poses] {
+    every meal: Meal { @own_pose(meal) == (old self).own_pose(meal) }
+  }
 
 pub fn Serving.new(meal: Meal) -> Serving {
   claim result.phase == :aiming
+  claim every other: Meal { result.own_pose(other) == other.first_pose() }
 
   Serving { meal, held: meal.first_pose(), phase: :aiming }
 }
 
+// How the player last held this meal, or else how it first arrives.
+pub fn Serving.own_pose(self, meal: Meal) -> Pose { @moved.get(meal) else meal.first_pose() }
+
+pub fn Serving.switch_to(edit self, meal: Meal) {
+  claim @phase == :aiming and @meal == meal and @held == (old self).own_pose(meal)
+
+  @held = @own_pose(meal)
+  @meal = meal
+  @phase = :aiming
+}
+
 pub fn Serving.move_by_hand(edit self, to: Pose) {
-  if @phase == :aiming { @held = to }
+  claim @meal == old @meal and @phase == old @phase
+  claim if @phase == :aiming { @held == to } else { identical(self, old self) }
+
+  // Moving one meal never changes another's pose.
+  claim every other: Meal { other == @meal or @own_pose(other) == (old self).own_pose(other) }
+
+  if @phase != :aiming { return }
+  @held = to
+  @moved[@meal] = to
+}
+
+// Puts every meal back to its first pose, and calls off Show me. A gulp goes on.
+pub fn Serving.forget_poses(edit self) {
+  claim every meal: Meal { @own_pose(meal) == meal.first_pose() }
+  claim @meal == old @meal and @phase == (if old @phase == :showing { :aiming } else { old @phase })
+
+  @moved = Map()
+  if @phase is :aiming | :showing {
+    @held = @meal.first_pose()
+    @phase = :aiming
+  }
 }
 
 pub fn Serving.begin_showing(edit self) {
@@ -36,10 +79,15 @@ pub fn Serving.glide(edit self, to: Pose) {
   if @phase == :showing { @held = to }
 }
 
+// The meal's pose is forgotten, or it would go straight back down if the site's data were cleared.
 pub fn Serving.begin_gulp(edit self) {
   proved require @meal.fits(@held)
   claim @phase == :gulping and @meal == old @meal and @held == old @held
+  claim every meal: Meal {
+    @own_pose(meal) == (if meal == @meal { meal.first_pose() } else { (old self).own_pose(meal) })
+  }
 
+  _ = @moved.swap_remove(@meal)
   @phase = :gulping
 }
 
