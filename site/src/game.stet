@@ -28,7 +28,7 @@ task watch_for_new_save {
   @has_new_save = @saved.found is not none
 }
 
-// The belly as it was after this tab last fed it, or heard from another.
+// The belly as it was after this tab last changed it, or heard from another.
 var last_seen = @eaten
 
 var on_show = first_serving(@eaten)
@@ -97,11 +97,12 @@ pub fn serve(wanted: Meal) {
 pub fn swallow() {
   // Saving may run `catch_up`, so this holds on to the meal that's offered.
   var shown = @on_show
+  earlier = @last_seen
   item = Swallowed { meal: shown.meal, pose: shown.held, was_shown: shown.phase != :aiming }
   if offer(item) {
-    @last_seen = @eaten
     shown.begin_gulp()
     @on_show = shown
+    note_changes_since(earlier)
   } else {
     serve(@meal)
   }
@@ -132,8 +133,14 @@ task slide_down {
 
 pub fn empty_belly() {
   @saved.set(Belly(feast_id: page.uuid()))
-  @on_show.forget_poses()
+  note_changes_since(@last_seen)
   serve(:tea_crate)
+}
+
+// Starting over, in this tab or another, puts every meal back to its first pose.
+fn note_changes_since(earlier: Belly) {
+  if @eaten.was_started_over_since(earlier) { @on_show.forget_poses() }
+  @last_seen = @eaten
 }
 
 // Storage has no lock, so a tab that saves at the same moment as another overwrites its meal.
@@ -143,7 +150,7 @@ fn recover_meals(earlier: Belly) { @saved.change(it => it.recover(earlier)) }
 fn catch_up() {
   // If the save has gone altogether, the player has cleared the site's data.
   if @saved.found is not none and @eaten.has_lost_meals(@last_seen) { recover_meals(@last_seen) }
-  @last_seen = @eaten
+  note_changes_since(@last_seen)
 
   is_stale = match @phase {
     :aiming | :showing => @eaten.has(@meal)

@@ -1,8 +1,13 @@
 // An uneaten meal comes back as the player last held it.
+import json
+import random
 import test_tabs { BrowserTab, css, wait }
 import ./helpers {
-  belly_list, first_verdict, fit_crate, open_game, press_times, served, turn_crate_end_on, verdict,
+  belly_list, first_verdict, fit_crate, open_after, open_game, press_times, served,
+  turn_crate_end_on, verdict,
 }
+import ./rules/belly { Belly, Swallowed }
+import ./rules/meals { Meal, stored_pose }
 
 with test_tabs
 
@@ -111,4 +116,99 @@ test "a meal that's eaten doesn't go straight back down when the site's data is 
   tab.store(:unsent, "belly", none)
   wait(1s)
   expect belly_list(tab).is_empty() and verdict(tab) == first_verdict
+}
+
+// What a tab saves once it has started over, and eaten these meals.
+fn new_feast(number: Int, eaten: [Meal] = []) -> Text {
+  var belly = Belly(feast_id: "feast {number}")
+  for meal in eaten {
+    _ = belly.swallow(Swallowed { meal, pose: stored_pose(meal) })
+  }
+
+  json.encode(belly)
+}
+
+test "another tab's Start over puts back the meal on show and the rest, and calls off Show me" {
+  set_time_limit(120s)
+  (other, tab) = (open_after([:anchor]), open_with_crate_turned())
+  other.set_frame_rate(1)
+  tab.click("Serve Sofa")
+  sofa_as_served = verdict(tab)
+  tab.press("w")
+  expect verdict(tab) != sofa_as_served
+  if each(false, true) { tab.click("Show me") }
+
+  start_over(other)
+  wait(4s)
+  expect served(tab) == "Sofa" and verdict(tab) == sofa_as_served and belly_list(tab).is_empty()
+  tab.click("Serve Tea crate")
+  expect verdict(tab) == first_verdict
+}
+
+test "a Start over that this tab only learns of by saving puts the poses back too" {
+  set_time_limit(120s)
+  tab = open_with_crate_turned()
+  tab.click("Serve The Great Shard")
+  tab.click("Show me")
+  is_refused = each(false, true)
+  save = if is_refused { new_feast(1, eaten: [:great_shard]) } else { new_feast(1) }
+  tab.store(:unsent, "belly", save, is_heard: false)
+  wait(7s)
+  if not is_refused { tab.click("Next meal") }
+  expect served(tab) == "Tea crate" and verdict(tab) == first_verdict
+}
+
+test "another tab's meal, or clearing the site's data, isn't taken for a Start over" {
+  set_time_limit(120s)
+  tab = open_after([:anchor])
+  tab.set_frame_rate(1)
+  start_over(tab)
+  turn_crate_end_on(tab)
+  other = open_game()
+  other.set_frame_rate(1)
+  other.click("Serve Sofa")
+  other.click("Show me")
+  wait(4s)
+  expect belly_list(tab) == ["Sofa"] and verdict(tab) == turned_verdict
+  tab.store(:unsent, "belly", none)
+  expect belly_list(tab).is_empty() and verdict(tab) == turned_verdict
+}
+
+// The verdict stands for the pose, since each of these keys changes it.
+test "in any play, each meal comes back as it was last held" {
+  set_time_limit(180s)
+  var dice = random.new(each(1, 2))
+  menu = [Meal.sofa, Meal.piano, Meal.great_shard]
+  tab = open_game()
+  tab.set_frame_rate(2)
+  var as_served = Map<Meal, Text>()
+  for meal in menu {
+    tab.click("Serve {meal.title}")
+    as_served[meal] = verdict(tab)
+  }
+
+  var as_left = copy as_served, at = menu.size - 1
+  for round in 0..30 {
+    for _ in 0..dice.below(3) { tab.press(["left", "q", "w"][dice.below(3)]) }
+    as_left[menu[at]] = verdict(tab)
+    match dice.below(8) {
+      0 => {
+        tab.click("Reset")
+        as_left[menu[at]] = as_served[menu[at]]
+      }
+      1 | 2 => {
+        tab.click("Show me")
+        wait(1s)
+      }
+      3 => {
+        tab.store(:unsent, "belly", new_feast(round))
+        as_left = copy as_served
+      }
+      else => {}
+    }
+
+    at = (at + 1 + dice.below(2)) % menu.size
+    tab.click("Serve {menu[at].title}")
+    expect verdict(tab) == as_left[menu[at]]
+  }
 }

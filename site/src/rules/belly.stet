@@ -79,6 +79,11 @@ pub fn Belly.has_lost_meals(self, earlier: Belly) -> Bool {
   @feast_id == earlier.feast_id and earlier.contents.any(item => not @has(item.meal))
 }
 
+// A belly that has never been started over has no id, and nor has one whose save was cleared.
+pub fn Belly.was_started_over_since(self, earlier: Belly) -> Bool {
+  @feast_id != earlier.feast_id and not @feast_id.is_empty()
+}
+
 // The first meal from this one on that's still to be eaten, going round to the start if need be.
 pub fn Belly.next_uneaten(self, from: Meal) -> Meal? {
   claim if result is some(meal) {
