@@ -6,11 +6,15 @@ import ./art/camera { Camera }
 import ./art/face { Expression, draw_face }
 import ./art/facets { Facet, draw_facets, facets_of }
 import ./art/marks
+import ./art/outline { outline_of }
 import ./art/sea
 import ./game
 import ./hand
-import ./rules/meals { stored_pose }
+import ./rules/meals { Meal, stored_pose }
 import ./rules/pose { Pose, Vec2 }
+
+const ghosts: List<List<Vec2>> =
+  Meal.all.map(meal => outline_of(facets_in(meal, stored_pose(meal))))
 
 // This is none until the first frame.
 var last_shot: Camera? = none
@@ -46,14 +50,12 @@ fn wanted_shot(pixels: Vec2) -> Camera {
 
 fn draw(pen: Pen, pixel: F64, seconds: F64) {
   draw_face(pen, expression(seconds))
-  facets = facets_in(game.held)
+  facets = facets_in(game.meal, game.held)
   match game.phase {
     :aiming | :showing => {
       flags = game.flagged.map(corner => game.held.project(corner).vector())
-      marks.draw_against_lips(pen, facets, flags, pixel)
-      if game.has_hint {
-        marks.draw_ghost(pen, facets_in(stored_pose(game.meal)), pixel)
-      }
+      ghost = if game.has_hint { some(ghosts[Int(game.meal)][..]) } else { none }
+      marks.draw_against_lips(pen, facets, ghost, flags, pixel)
     }
     :gulping => draw_receding(pen, facets, pixel)
     :reporting => if game.just_eaten is some(item) {
@@ -63,8 +65,8 @@ fn draw(pen: Pen, pixel: F64, seconds: F64) {
   }
 }
 
-fn facets_in(held: Pose) -> List<Facet> {
-  facets_of(game.meal.solid(), held.turn.rotation(), held.offset())
+fn facets_in(meal: Meal, held: Pose) -> List<Facet> {
+  facets_of(meal.solid(), held.turn.rotation(), held.offset())
 }
 
 fn expression(seconds: F64) -> Expression {

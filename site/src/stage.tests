@@ -3,7 +3,6 @@ import ./helpers {
   color_at, fit_crate, flag_red, is_wood, open_game, press_times, stage, turn_crate_end_on, verdict,
 }
 import ./plain_geometry { Side, beyond, hull_of, mouth, place_of }
-import ./rules/meals { Meal }
 
 with test_tabs
 
@@ -148,6 +147,31 @@ test "the Great Shard's ten flags are clear of its hint, which leaves the mouth 
   hint = tab.bounding_boxes(css(".tank h2, .span, .advice"))
   flags = shown.corners.map(corner => shown.flag_box(corner))
   expect flags.count(flag => hint.any(box => box.overlaps(flag))) == 0
+}
+
+fn is_ghost(color: TestColor) -> Bool { color.r > 200 and color.g > 170 and color.b < 130 }
+
+test "the Amethyst cluster's ghost has its outer outline and no other line, until it's hidden" {
+  set_time_limit(180s)
+  shown = scene_of(:amethyst)
+  blocks = Meal.amethyst.solid().blocks_toward(vectors.vec3(0.0, 0.0, 1.0))
+  hulls = blocks.map(piece => {
+    hull_of(piece.corners.map(corner => place_of(corner, stored_pose(:amethyst))))
+  })
+
+  // These are the middles of the blocks' sides, and the corners that are well inside a block.
+  middles = hulls.flat_map(hull => hull.map(side => side.from.mix(side.to, 0.5)))
+  corners = Meal.amethyst.solid().corners.map(corner => place_of(corner, stored_pose(:amethyst)))
+  outer = middles.filter(place => hulls.count(hull => beyond(hull, place) < 1.0) == 1)
+  inner = (middles + corners).filter(place => hulls.any(hull => beyond(hull, place) < -2.0))
+  expect outer.size > 5 and inner.size > 20
+
+  for has_hint in [true, false] {
+    shown.tab.click("Hint")
+    wait(1s)
+    expect outer.all(place => is_ghost(shown.color_near(place, vec2(0.0, 0.0))) == has_hint)
+    expect inner.filter(place => is_ghost(shown.color_near(place, vec2(0.0, 0.0)))) == []
+  }
 }
 
 const outline_white = TestColor { r: 228, g: 248, b: 255, a: 255 }

@@ -11,7 +11,8 @@ const flag_color = "#ff4060"
 const fit_color = "#6dffb8"
 const guide_color = "#ffe066"
 
-pub fn draw_against_lips(pen: Pen, meal: [Facet], flags: [Vec2], pixel: F64) {
+// The flags are drawn last, so that nothing lies over one.
+pub fn draw_against_lips(pen: Pen, meal: [Facet], ghost: [Vec2]?, flags: [Vec2], pixel: F64) {
   color = if flags.is_empty() { fit_color } else { "#e4f8ff" }
 
   // The faces cover every stroke but those around the outline.
@@ -20,6 +21,7 @@ pub fn draw_against_lips(pen: Pen, meal: [Facet], flags: [Vec2], pixel: F64) {
   draw_facets(pen, meal, pixel)
   draw_hidden_edges(pen, meal, pixel)
   tint_overhang(pen, meal)
+  if ghost is some(outline) { draw_ghost(pen, outline, pixel) }
 
   polygon(pen, mouth_outline)
   stroke(pen, if flags.is_empty() { "#6dffb840" } else { "#04081460" }, 7.0 * pixel)
@@ -79,9 +81,9 @@ pub fn draw_trace(pen: Pen, meal: [Facet], corner: Vec2, pixel: F64) {
   stroke(pen, guide_color, 2.0 * pixel)
 }
 
-// The edges of a pose to aim for.
-pub fn draw_ghost(pen: Pen, meal: [Facet], pixel: F64) {
-  silhouette(pen, meal)
-  fill(pen, "#04081450")
+// The outline of a pose to aim for. Its dark rim lets it show against the cheese.
+fn draw_ghost(pen: Pen, outline: [Vec2], pixel: F64) {
+  polygon(pen, outline)
+  stroke(pen, "#04081490", 5.0 * pixel)
   stroke(pen, guide_color, 2.0 * pixel)
 }
