@@ -64,17 +64,32 @@ h1 em { color: var(--glow); font-size: 1.3em; font-weight: 700 }
 /* Each of its parts has a place of its own in main's grid, so that none can lie over the stage. */
 .feeding { display: contents }
 
-.feeding hgroup {
+.words {
+  --picture: 6.75rem;
   grid-area: words;
+  display: grid;
+  grid-template:
+    "title title" auto
+    "span picture" auto
+    "advice picture" 1fr
+    / minmax(0, 1fr) var(--picture);
+  column-gap: 0.6rem;
   padding: 0.6rem 1rem 0.75rem;
   border-left: var(--hairline);
 }
 
-.tank h2 { font-size: 1.9rem }
+.tank h2 { grid-area: title; margin: 0; font-size: 1.9rem }
+.span { grid-area: span; margin: 0 }
+
+/* Room is kept for the hint's picture, so that it can't push the stage down. */
+.hint-picture, .words::before { grid-area: picture; width: var(--picture); height: var(--picture) }
+.words::before { content: "" }
+.hint-picture { border-radius: var(--radius); background: #0f1f42 }
 
 .advice {
+  grid-area: advice;
   display: grid;
-  margin-top: 0.4rem;
+  margin: 0.3rem 0 0;
   color: #dcecff;
   font-size: 1rem;
   line-height: 1.35;
@@ -245,18 +260,19 @@ dialog { border: var(--hairline); background: #0a1530 }
   main > header { padding-left: 1rem }
   h1 { font-size: 1.15rem }
 
-  .tank hgroup {
-    display: flex;
-    flex-flow: row wrap;
-    align-items: baseline;
-    justify-content: space-between;
-    gap: 0;
-    padding: 0.5rem 1rem 0.25rem;
+  .words {
+    --picture: 5.5rem;
+    grid-template:
+      "title picture" auto
+      "span picture" auto
+      "advice picture" 1fr
+      / minmax(0, 1fr) var(--picture);
+    padding: 0.35rem 0.75rem 0.35rem 1rem;
     border-left: none;
   }
 
   .tank h2 { font-size: 1.35rem }
-  .advice { width: 100%; min-height: 2lh; margin-top: 0.1rem; font-size: 0.9rem }
+  .advice { margin-top: 0; font-size: 0.9rem }
 
   #stage { height: clamp(14rem, 100svh - 20rem, 110vw) }
   .outcome { min-height: 0 }
@@ -294,7 +310,6 @@ dialog { border: var(--hairline); background: #0a1530 }
   }
 
   main > header { padding-block: 0.15rem }
-  .feeding hgroup { align-content: start }
   .feeding:has(.gulping, .reporting) .advice { display: none }
   #stage { height: calc(100svh - 3.4rem) }
   .outcome { gap: 0 0.75rem; padding-block: 0 0.35rem }

@@ -6,7 +6,7 @@ import ./ending { Ending }
 import ./game
 import ./hand
 import ./help { Help }
-import ./hints { Advice, HintButtons }
+import ./hints { Advice, HintButtons, HintPicture }
 import ./keys
 import ./menu { Menu }
 import ./rules/belly { Belly }
@@ -58,11 +58,12 @@ view Page() {
 
 view Feeding() {
   <section class="tank feeding" aria-label="The mouth">
-    <hgroup>
+    <div class="words">
       <h2>{game.meal.title}</h2>
-      <p class="span">"{game.meal.solid().span().to_fixed(0)} mm from end to end"</p>
+      <p class="span muted">"{game.meal.solid().span().to_fixed(0)} mm from end to end"</p>
       <Advice/>
-    </hgroup>
+      <HintPicture/>
+    </div>
     <Stage/>
     <Verdict/>
   </section>

@@ -6,6 +6,7 @@ import ./rules/belly { Belly, Swallowed }
 import ./rules/meals { Meal, stored_pose }
 
 pub const stage = css("#stage")
+pub const hint_picture = css(".hint-picture")
 
 // Every frame has to be drawn, so a low rate keeps the tests quick.
 pub fn open_game() -> BrowserTab {

@@ -1,7 +1,10 @@
-// Help for a player who's stuck: first a clue and a ghost of the stored pose, and then the answer.
+// Help for a player who's stuck: first a clue and a picture of the stored pose, and then the
+// answer.
+import browser
 import icons { Icon }
 import ./game
-import ./rules/meals { Meal }
+import ./rules/meals { Meal, stored_pose }
+import ./thumbnail
 
 // Each meal arrives with one of these. The first few teach the controls.
 table introduction(meal: Meal) -> Str {
@@ -46,6 +49,18 @@ pub view Advice() {
       if game.has_hint { {clue(game.meal)} } else { {introduction(game.meal)} }
     </span>
   </p>
+}
+
+pub view HintPicture() {
+  if game.has_hint and game.phase is :aiming | :showing {
+    <canvas
+      class="hint-picture"
+      key={game.meal}
+      role="img"
+      aria-label="{game.meal.title}, in a pose that fits"
+      on.mount={thumbnail.draw(element, game.meal, stored_pose(game.meal))}
+    ></canvas>
+  }
 }
 
 pub view HintButtons() {

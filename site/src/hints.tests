@@ -1,9 +1,12 @@
-import test_tabs { css, wait }
+import test_tabs { BrowserTab, TestColor, css, wait }
+import vectors { vec2, vec3 }
 import ./helpers {
-  belly_list, color_at, first_verdict, fit_crate, open_game, saved_list, turn_crate_end_on, verdict,
+  belly_list, color_at, first_verdict, fit_crate, hint_picture, open_game, saved_list,
+  turn_crate_end_on, verdict,
 }
+import ./plain_geometry { beyond, hull_of, place_of }
 import ./rules/belly { Swallowed }
-import ./rules/meals { stored_pose }
+import ./rules/pose { Vec2 }
 
 with test_tabs
 
@@ -26,6 +29,71 @@ test "a hint gives a clue and a ghost of the stored pose, for that meal only" {
   expect tab.has_text(css(".advice"), "Turn a small end") and verdict(tab) == first_verdict
   tab.click("Serve Anchor")
   expect tab.texts(css(".advice")) == ["Rich in iron."]
+}
+
+// The picture's color at a place that's given in millimeters, if it shows the meal's stored pose.
+fn pictured_at(tab: BrowserTab, meal: Meal, place: Vec2) -> TestColor {
+  var low = vec2(100.0, 100.0), high = -low
+  for corner in meal.solid().corners {
+    low = low.min(place_of(corner, stored_pose(meal)))
+    high = high.max(place_of(corner, stored_pose(meal)))
+  }
+
+  // It's square, and has 3 mm to spare round the meal.
+  side = tab.bounding_box(hint_picture).width
+  offset = (place - low.mix(high, 0.5)) * side / (max(high.x - low.x, high.y - low.y) + 6.0)
+  tab.color_at(hint_picture, side / 2.0 + offset.x, side / 2.0 - offset.y)
+}
+
+test "each hint's picture is solid just where the stored pose is" {
+  set_time_limit(180s)
+  tab = open_game()
+  tab.set_frame_rate(1)
+  for meal in Meal.all {
+    tab.click("Serve {meal.title}")
+    expect tab.count(hint_picture) == 0
+    tab.click("Hint")
+    hulls = meal.solid().blocks_toward(vec3(0.0, 0.0, 1.0)).map(piece => {
+      hull_of(piece.corners.map(corner => place_of(corner, stored_pose(meal))))
+    })
+
+    for x in -2..=2 {
+      for y in -2..=2 {
+        place = vec2(F64(x) * 13.0, F64(y) * 13.0 - 5.0)
+        opacity = pictured_at(tab, meal, place).a
+        if hulls.any(hull => beyond(hull, place) < -1.5) { expect opacity > 200 }
+        if hulls.all(hull => beyond(hull, place) > 1.5) { expect opacity == 0 }
+      }
+    }
+  }
+}
+
+test "the Amethyst cluster's picture has gray rock and purple crystals, and goes with the hint" {
+  tab = open_game()
+  tab.click("Serve Amethyst cluster")
+  tab.click("Hint")
+  expect verdict(tab) == "16 corners stick out, the worst by 76.4 mm"
+  expect tab.name_of(hint_picture) == "Amethyst cluster, in a pose that fits"
+  rock = pictured_at(tab, :amethyst, vec2(0.0, 14.0))
+  expect (Int(rock.r) - rock.g).abs() < 25 and (Int(rock.b) - rock.g).abs() < 40 and rock.a == 255
+  for x in [-28.0, 28.0] {
+    crystal = pictured_at(tab, :amethyst, vec2(x, -8.0))
+    expect crystal.b > crystal.r and Int(crystal.r) > Int(crystal.g) + 30
+  }
+
+  tab.click("Hint")
+  expect tab.count(hint_picture) == 0
+}
+
+test "the picture stays through Show me, and goes with the ghost as the meal goes down" {
+  tab = open_game()
+  tab.set_frame_rate(2)
+  tab.click("Hint")
+  tab.click("Show me")
+  wait(1s)
+  expect tab.count(hint_picture) == 1
+  wait(3s)
+  expect verdict(tab) == "Down it goes…" and tab.count(hint_picture) == 0
 }
 
 test "Show me feeds the stored pose, whatever is pressed meanwhile, and the list says so" {

@@ -2,7 +2,8 @@
 // whatever keeps off the stage keeps off them, in any pose.
 import test_tabs { BoundingBox, BrowserTab, css, role, wait }
 import ./helpers {
-  bad_save, color_at, first_verdict, fit_crate, flag_red, open_game, pixel_of, stage, verdict,
+  bad_save, color_at, first_verdict, fit_crate, flag_red, hint_picture, open_game, pixel_of, stage,
+  verdict,
 }
 import ./plain_geometry { place_of }
 import ./rules/meals { Meal }
@@ -23,7 +24,7 @@ fn expect_stage_uncovered(tab: BrowserTab) {
     tab.resize(width, height)
     picture = tab.bounding_box(stage)
     expect tab.bounding_boxes(all_else).filter(box => box.overlaps(picture)) == []
-    expect not tab.overflows_horizontally(css("html, .tank hgroup"))
+    expect not tab.overflows_horizontally(css("html, .words"))
   }
 }
 
@@ -116,7 +117,7 @@ test "on any phone that's held sideways, every meal can be played without scroll
     tab.click("Hint")
     for (width, height) in phones {
       tab.resize(width, height)
-      expect out_of_sight(tab, for_play + [css(".advice")], width, height) == []
+      expect out_of_sight(tab, for_play + [css(".advice"), hint_picture], width, height) == []
     }
   }
 
@@ -135,7 +136,7 @@ test "the notice of a bad save is in sight, and leaves room to play" {
   tab.click("Hint")
   for (width, height) in [(390, 800), (667, 375), (800, 390), (900, 700), (1280, 800)] {
     tab.resize(width, height)
-    expect out_of_sight(tab, for_play + [role(:alert)], width, height) == []
+    expect out_of_sight(tab, for_play + [role(:alert), hint_picture], width, height) == []
   }
 }
 

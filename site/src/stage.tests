@@ -144,9 +144,9 @@ test "the Great Shard's ten flags are clear of its hint, which leaves the mouth 
 
   shown = scene_in(tab, :great_shard, Meal.great_shard.first_pose())
   expect shown.corners.count(corner => shown.has_flag(corner)) == 10
-  hint = tab.bounding_boxes(css(".tank h2, .span, .advice"))
+  hint = tab.bounding_boxes(css(".tank h2, .span, .advice, .hint-picture"))
   flags = shown.corners.map(corner => shown.flag_box(corner))
-  expect flags.count(flag => hint.any(box => box.overlaps(flag))) == 0
+  expect hint.size == 4 and flags.count(flag => hint.any(box => box.overlaps(flag))) == 0
 }
 
 fn is_ghost(color: TestColor) -> Bool { color.r > 200 and color.g > 170 and color.b < 130 }
