@@ -309,7 +309,8 @@ dialog { border: var(--hairline); background: #0a1530 }
       / minmax(0, 1fr) clamp(20rem, 45vw, 24rem);
   }
 
-  main > header { padding-block: 0.15rem }
+  main > header { gap: 0; padding: 0 0.25rem 0 1rem }
+  h1 { font-size: 1.05rem }
   .feeding:has(.gulping, .reporting) .advice { display: none }
   #stage { height: calc(100svh - 3.4rem) }
   .outcome { gap: 0 0.75rem; padding-block: 0 0.35rem }

@@ -1,6 +1,6 @@
 // Where things are in the window. The meal, its flags and the lips are all drawn on the stage, so
 // whatever keeps off the stage keeps off them, in any pose.
-import test_tabs { BoundingBox, BrowserTab, css, role, wait }
+import test_tabs { BoundingBox, BrowserTab, css, open_blank_tab, role, wait }
 import ./helpers {
   bad_save, color_at, first_verdict, fit_crate, flag_red, hint_picture, open_game, pixel_of, stage,
   verdict,
@@ -83,10 +83,18 @@ fn out_of_sight(tab: BrowserTab, targets: [Text], width: Int, height: Int) -> Li
   })
 }
 
+// Words and buttons are larger on a touch screen.
+fn open_on_either_screen() -> BrowserTab {
+  tab = open_blank_tab()
+  if each(false, true) { tab.add_touch_screen() }
+  tab.visit("/")
+  tab.set_frame_rate(1)
+  tab
+}
+
 test "a phone that's held sideways has a large mouth and all that's needed in sight" {
   set_time_limit(120s)
-  tab = open_game()
-  tab.set_frame_rate(1)
+  tab = open_on_either_screen()
   (width, height) = each((800, 390), (667, 375))
   tab.resize(width, height)
   wait(4s)
@@ -107,8 +115,7 @@ test "a phone that's held sideways has a large mouth and all that's needed in si
 
 test "on any phone that's held sideways, every meal can be played without scrolling" {
   set_time_limit(180s)
-  tab = open_game()
-  tab.set_frame_rate(1)
+  tab = open_on_either_screen()
   phones = [(568, 320), (640, 360), (667, 375), (800, 390), (932, 430)]
   for meal in Meal.all {
     // The page is wide while a meal is picked, so that picking it can't be what scrolls.
@@ -130,8 +137,7 @@ test "on any phone that's held sideways, every meal can be played without scroll
 }
 
 test "the notice of a bad save is in sight, and leaves room to play" {
-  tab = open_game()
-  tab.set_frame_rate(1)
+  tab = open_on_either_screen()
   tab.store(:unsent, "belly", bad_save)
   tab.click("Hint")
   for (width, height) in [(390, 800), (667, 375), (800, 390), (900, 700), (1280, 800)] {
@@ -153,5 +159,15 @@ test "the notice of a failed save is in sight, and covers none of the stage" {
   for (width, height) in [(390, 800), (667, 375), (800, 390), (900, 700), (1280, 800)] {
     tab.resize(width, height)
     expect out_of_sight(tab, for_play + [role(:alert)], width, height) == []
+  }
+}
+
+test "the hint's picture is in sight with the stage, in any window" {
+  tab = open_on_either_screen()
+  tab.click("Serve The Great Shard")
+  tab.click("Hint")
+  for (width, height) in windows {
+    tab.resize(width, height)
+    expect out_of_sight(tab, [stage, hint_picture], width, height) == []
   }
 }
