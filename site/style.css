@@ -286,7 +286,7 @@ dialog { border: var(--hairline); background: #0a1530 }
   aside { border-left: none }
   .side-view { height: min(62vw, 20rem) }
   .ending { display: block }
-  .ending .side-view { height: min(90vw, 70svh) }
+  .ending .side-view { height: min(90vw, 60svh) }
 }
 
 /* In one column, the buttons make way during a gulp, so that the side view is in sight. */
