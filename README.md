@@ -30,7 +30,10 @@ Show me comes back as it was just before. **Reset** puts the meal on show back t
 and Start over, in any tab, puts back all twelve. Poses belong to the tab, so a reload forgets them.
 
 If the saved belly can't be read, the game goes on without it. A notice says so until it's
-dismissed, or a readable save takes the bad one's place.
+dismissed, or a readable save takes the bad one's place. Dismissing it doesn't outlast a reload.
+
+The meal's title, its advice, the hint's picture and any notice are beside the stage, or above it on
+a narrow screen. A phone that's held sideways has the verdict and the buttons beside it too.
 
 The brief left these open:
 - A meal that fits goes down once it has been let go and has rested for half a second.
@@ -38,6 +41,9 @@ The brief left these open:
 - The clearance is the least distance from the outline to a lip, to the nearest tenth of a
   millimeter.
 - If another tab eats the meal on show, or saves its own pose for it, this tab serves the next one.
+- If another tab starts over, a meal that's being turned here stays on show, in its first pose, and
+  Show me is called off. Clearing the site's data empties the belly, but leaves the uneaten meals'
+  poses alone.
 
 It has two limits:
 - When a save fails, there's a notice and no more. If another tab then saves, this one plays on by
@@ -66,6 +72,11 @@ rounding decides whether a meal fits. These are proved, for calls that return:
   - Recovering puts back every meal that an earlier belly of the same game had, and adds no other.
   - The page saves only by four one-line functions, which offer the belly a meal, recover its meals,
     empty it, and switch the sound. It calls the one that empties it only after a yes.
+- **Moving one meal by hand never changes another's pose.** Reset is such a move.
+- **Switching meals never lets a pose that Show me found be listed as the player's own.**
+  - A meal comes back in the pose that's kept for it. Only a move by hand sets that, and none is
+    taken during Show me. Its own gulp, or forgetting all the poses, puts it back to the first.
+  - The belly is never offered a pose as the player's own unless it's the one kept for that meal.
 - A swallowed meal's clearance is the smallest of the gaps between any of its corners and any lip.
   A corner's smallest gap is its true distance inside the lips, rounded down to a hundredth of a
   millimeter. The smallest of all is negative just when the meal doesn't fit.
@@ -85,8 +96,15 @@ These are only tested:
   player cover the meal. That's tried for every meal, in generated poses.
 - All that's painted or written. Page tests read back the outline and the red dots of every meal, in
   one pose each. They also read the lips, the stretching belly, the list and each figure, and
-  compare them with answers worked out separately. No verdict or button covers the stage, in five
-  sizes of window.
+  compare them with answers worked out separately.
+- **That every red dot on the stage can be seen.** No other element overlaps the stage, and no hint
+  moves it, in ten sizes of window. What's in sight is tried on five sideways phones.
+- That each meal's ghost is the outer outline of its stored pose, and that its picture is solid just
+  where that pose is. The painted ghost and the picture's colors are read back for the amethyst.
+- That the controls pass the right poses to those rules, and that the poses are all forgotten on a
+  Start over, in any tab, and at no other time but a reload.
+- When the notice of an unreadable save shows. It's marked as an alert, but no screen reader has
+  been tried.
 - That the belly's skin goes round every meal, in generated orders and poses.
 - That each of the four functions that save changes just what it should, since the proofs don't
   follow a value into the browser's storage. That includes full storage, refusing a bad save, and
@@ -105,15 +123,16 @@ No test hears how a note sounds.
 
 ## The code
 
-- `site/src/rules/` has the mouth, the meals, the fit, the belly and the meal on show, with no vars
-  or views.
+- `site/src/rules/` has the mouth, the meals, the fit, the belly, the meal on show and the kept
+  poses, with no vars or views.
 - `site/src/art/` draws on a 2D canvas, in millimeters.
 - `site/src/game.stet` has the state of play, and the files beside it have the controls and views.
 - `site/src/app.stet` has the claims about every handler.
 - `saved/` is Stet's record of what the page saves. A saved pose has to go on fitting, so a change
   to the mouth or to a meal's shape is a change to the saved data.
 
-The page uses Stet's look, icons, dialog, tooltips, shortcuts, extra/gestures and extra/space. It
-leaves out extra/data_table, since the belly is a short list in the order of eating, with nothing to
-sort or search. It leaves out extra/zoomable, since a drag has to turn the meal, and toasts, since a
-clearance should stay beside the mouth until the player moves on.
+The page uses Stet's look, icons, dialog, notices, tooltips, shortcuts, extra/gestures and
+extra/space. It leaves out extra/data_table, since the belly is a short list in the order of eating,
+with nothing to sort or search. It leaves out extra/zoomable, since a drag has to turn the meal, and
+toasts, since they float over the page, where they could hide a red dot, and a clearance should stay
+beside the mouth until the player moves on.
