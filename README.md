@@ -101,8 +101,8 @@ These are only tested:
   moves it, in ten sizes of window. What's in sight is tried on five sideways phones.
 - That each meal's ghost is the outer outline of its stored pose, and that its picture is solid just
   where that pose is. The painted ghost and the picture's colors are read back for the amethyst.
-- That the controls pass the right poses to those rules, and that the poses are all forgotten on a
-  Start over, in any tab, and at no other time but a reload.
+- That the controls hand the right poses to the rules that keep them. That the poses are forgotten
+  on a Start over in any tab, and not when another tab only eats a meal.
 - When the notice of an unreadable save shows. It's marked as an alert, but no screen reader has
   been tried.
 - That the belly's skin goes round every meal, in generated orders and poses.

@@ -19,7 +19,9 @@ pub live eaten = @saved.value
 
 // Whether the old save has been replaced. A slot's `found` also holds what it has failed to save.
 var has_new_save = @saved.found is not none
-pub live is_save_unreadable = @saved.is_unreadable or (@old_save.is_unreadable and not @has_new_save)
+
+pub live is_save_unreadable =
+  @saved.is_unreadable or (@old_save.is_unreadable and not @has_new_save)
 
 task watch_for_new_save {
   run while not @saved.has_failed

@@ -16,5 +16,9 @@ pub fn draw(canvas: HTMLCanvasElement, meal: Meal, held: Pose) {
 }
 
 pub view Thumbnail(meal: Meal) {
-  <canvas class="thumbnail" aria-hidden="true" on.mount={draw(element, meal, meal.first_pose())}></canvas>
+  <canvas
+    class="thumbnail"
+    aria-hidden="true"
+    on.mount={draw(element, meal, meal.first_pose())}
+  ></canvas>
 }

@@ -14,7 +14,9 @@ pub type Serving {
   claim if @phase is :gulping | :reporting { @meal.fits(@held) }
   // There's no other way into a gulp, and the meal and its pose stay as they are during one.
   claim every method except [begin_gulp] {
-    if @phase == :gulping { old @phase == :gulping and @meal == old @meal and @held == old @held }
+    if @phase == :gulping {
+      old @phase == :gulping and @meal == old @meal and @held == old @held
+    }
   }
   // A report follows a gulp of the same meal in the same pose.
   claim every method {
@@ -52,7 +54,9 @@ pub fn Serving.move_by_hand(edit self, to: Pose) {
   claim if @phase == :aiming { @held == to } else { identical(self, old self) }
 
   // Moving one meal never changes another's pose.
-  claim every other: Meal { other == @meal or @own_pose(other) == (old self).own_pose(other) }
+  claim every other: Meal {
+    other == @meal or @own_pose(other) == (old self).own_pose(other)
+  }
 
   if @phase != :aiming { return }
   @held = to
