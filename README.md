@@ -3,7 +3,7 @@
 A puzzle in a web page. A black swallower has a mouth 104 mm wide, and twelve meals to get through
 it, from a tea crate to a crystal that's longer than the fish. Turn each one until its head-on
 outline is inside the lips, and let go. It slides in, the belly stretches round it, and you're told
-the narrowest clearance.
+the narrowest clearance. Then have a second helping, and find more room for more stars.
 
     stet run --watch    # serves the page
     stet test           # runs the tests, for which it needs Chromium
@@ -29,11 +29,46 @@ An uneaten meal comes back as you last held it, and goes down if it fits. One th
 Show me comes back as it was just before. **Reset** puts the meal on show back to its first pose,
 and Start over, in any tab, puts back all twelve. Poses belong to the tab, so a reload forgets them.
 
+### Bests and stars
+
+A meal's **best** is the largest clearance with which you've fed it by hand, the first gulp included.
+Show me sets none. Its **par**, shown with its length, is the clearance of its stored pose. A best
+earns one star, two from half of par, and three from four fifths of par, and it may beat par. These
+figures are compared as they're shown, in tenths of a millimeter, with "under 0.1 mm" as zero. A tie
+keeps the earlier best.
+
+Each report gives the best, its stars and the least clearance for the next one. The menu and the
+belly's list show each meal's stars, and the tally and the ending show the total, out of 36. "Fitted
+by you" counts the meals that have a best.
+
+### Second helpings
+
+Pick an eaten meal from the menu, or press **Try again**, and it's served again. It never goes down
+by itself. While it fits, the verdict gives its clearance, and the stage marks the narrowest gap.
+**Feed**, or F, sends it down, and **Done** leaves it for the next uneaten meal, or the ending. Hint
+works, and Show me is off. The belly's list keeps the meal as it first went down, so the count, the
+liters and "Tightest" don't change.
+
+It comes as you last held it since it last went down. Otherwise, and on Reset, it's in the pose of
+its best, or its first pose if it has none. A reload ends a second helping.
+
+### Saving, and other tabs
+
+Bests are saved with the belly, as the gulp begins. Open tabs share them, and the larger wins.
+Another tab's feeding doesn't interrupt a second helping. Start over, in any tab, forgets the bests,
+and a second helping that's being turned becomes a first serving, in its first pose. In an earlier
+version's save, each entry that isn't marked as shown is that meal's best.
+
+A save can't be read if it has a best that doesn't fit, or a best for an uneaten meal.
 If the saved belly can't be read, the game goes on without it. A notice says so until it's
 dismissed, or a readable save takes the bad one's place. Dismissing it doesn't outlast a reload.
 
+### The layout
+
 The meal's title, its advice, the hint's picture and any notice are beside the stage, or above it on
 a narrow screen. A phone that's held sideways has the verdict and the buttons beside it too.
+
+### Choices and limits
 
 The brief left these open:
 - A meal that fits goes down once it has been let go and has rested for half a second.
