@@ -79,7 +79,8 @@ h1 em { color: var(--glow); font-size: 1.3em; font-weight: 700 }
 }
 
 .tank h2 { grid-area: title; margin: 0; font-size: 1.9rem }
-.span { grid-area: span; margin: 0 }
+.measures { grid-area: span; display: flex; flex-wrap: wrap; column-gap: 0.6rem; margin: 0 }
+.par { color: var(--glow) }
 
 /* Room is kept for the hint's picture, so that it can't push the stage down. */
 .hint-picture, .words::before { grid-area: picture; width: var(--picture); height: var(--picture) }
@@ -272,6 +273,7 @@ dialog { border: var(--hairline); background: #0a1530 }
   }
 
   .tank h2 { font-size: 1.35rem }
+  .measures { font-size: 0.8rem; line-height: 1.35 }
   .advice { margin-top: 0; font-size: 0.9rem }
 
   #stage { height: clamp(14rem, 100svh - 20rem, 110vw) }

@@ -10,11 +10,13 @@ import ./hints { Advice, HintButtons, HintPicture }
 import ./keys
 import ./menu { Menu }
 import ./rules/belly { Belly }
+import ./rules/score
 import ./rules/serving { Serving }
 import ./save_notices { SaveNotices }
 import ./sound { SoundButton, Speaker, WebAudio }
 import ./stage { Stage }
 import ./verdict { Verdict }
+import ./wording
 
 with Speaker = WebAudio {}
 
@@ -60,7 +62,10 @@ view Feeding() {
   <section class="tank feeding" aria-label="The mouth">
     <div class="words">
       <h2>{game.meal.title}</h2>
-      <p class="span muted">"{game.meal.solid().span().to_fixed(0)} mm from end to end"</p>
+      <p class="measures muted">
+        <span class="span">"{game.meal.solid().span().to_fixed(0)} mm from end to end"</span>
+        <span class="par">"Par {wording.tenths(score.par(game.meal))}"</span>
+      </p>
       <Advice/>
       <HintPicture/>
     </div>

@@ -14,6 +14,13 @@ test "the first meal is drawn in front of the mouth" {
   expect wood.r > wood.g > wood.b
 }
 
+test "a meal's par is shown with its length" {
+  tab = open_game()
+  expect tab.texts(css(".measures > *")) == ["165 mm from end to end", "Par 8.2 mm"]
+  tab.click("Serve Grand piano")
+  expect tab.texts(css(".par")) == ["Par 1.2 mm"]
+}
+
 test "the help lists the keys, and they leave the meal alone while it's open" {
   tab = open_game()
   tab.click("How to play")

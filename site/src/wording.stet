@@ -1,5 +1,6 @@
 // How measurements are put to the player.
 import ./rules/belly { Swallowed }
+import ./rules/score
 
 // A length that would round to zero is spelled out, so that nothing sticks out by "0.0 mm".
 pub fn millimeters(length: F64) -> Text {
@@ -17,8 +18,8 @@ pub fn sticking_out(corners: Int, overhang: F64) -> Text {
 expect sticking_out(1, 2.0) == "1 corner sticks out, by 2.0 mm"
 expect sticking_out(3, 12.5) == "3 corners stick out, the worst by 12.5 mm"
 
-// A width has been rounded down to a hundredth. The middle of that hundredth is never a tie, and
-// rounds to the same tenth as the true clearance.
-pub fn clearance(item: Swallowed) -> Text {
-  millimeters((F64(item.clearance().width) + 0.5) / 100.0)
-}
+pub fn tenths(count: Int) -> Text { millimeters(F64(count) / 10.0) }
+
+expect [0, 1, 41].map(tenths) == ["under 0.1 mm", "0.1 mm", "4.1 mm"]
+
+pub fn clearance(item: Swallowed) -> Text { tenths(score.clearance(item.meal, item.pose)) }
