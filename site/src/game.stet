@@ -145,13 +145,13 @@ fn note_changes_since(earlier: Belly) {
   @last_seen = @eaten
 }
 
-// Storage has no lock, so a tab that saves at the same moment as another overwrites its meal.
+// Storage has no lock, so a tab that saves at the same moment as another overwrites its meal or best.
 fn recover_meals(earlier: Belly) { @saved.change(it => it.recover(earlier)) }
 
 // Another tab has fed the fish or emptied it, which may leave this one holding the wrong meal.
 fn catch_up() {
   // If the save has gone altogether, the player has cleared the site's data.
-  if @saved.found is not none and @eaten.has_lost_meals(@last_seen) { recover_meals(@last_seen) }
+  if @saved.found is not none and @eaten.has_losses_since(@last_seen) { recover_meals(@last_seen) }
   note_changes_since(@last_seen)
 
   is_stale = match @phase {

@@ -40,6 +40,8 @@ const bad_saves: List<Text> = [
   `{"contents":[{"meal":"quartz","po`,
   `{"contents":[{"meal":"quartz","pose":{"up":4000}}]}`,
   `{"contents":[{"meal":"quartz","pose":{"up":-464}},{"meal":"quartz","pose":{"up":-464}}]}`,
+  `{"contents":[{"meal":"quartz","pose":{"up":-464}}],"later_bests":[["quartz",{"up":4000}]]}`,
+  `{"contents":[],"later_bests":[["quartz",{"up":-464}]]}`,
 ]
 
 const earliest_save = `{"contents":[{"meal":"quartz","pose":{"up":-464}}]}`

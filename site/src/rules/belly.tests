@@ -40,3 +40,61 @@ test "a saved belly reads back, unless it breaks a rule" {
   expect json.try_decode<Belly>(`{"contents":[` + "{crate},{crate}" + `]}`) is none
   expect json.try_decode<Belly>(`{"contents":[` + stuck + `]}`) is none
 }
+
+// End-on and raised by this many hundredths, the crate is (43 - 0.12 × up) / 13 mm from the upper
+// lips.
+fn crate_at(up: Int) -> Pose { Pose { up } }
+
+test "a first gulp is a best unless it was shown, as it is in an earlier version's save" {
+  belly = json.decode<Belly>(
+    `{"contents":[{"meal":"tea_crate","pose":{"up":234}},`
+      + `{"meal":"quartz","pose":{"up":-464},"was_shown":true}]}`
+  )
+
+  menu = [Meal.tea_crate, Meal.quartz, Meal.sofa]
+  expect menu.map(meal => belly.best(meal)) == [some(11), none, none]
+  expect menu.map(meal => belly.stars(meal)) == [1, 0, 0]
+}
+
+test "a second helping is a new best only if it's a tenth wider as shown" {
+  var belly = Belly()
+  expect belly.swallow_again(:tea_crate, crate_at(0)) == :refused
+
+  // These leave 0.003, 0.095, 0.105, 1.148, 1.157 and 1.249 mm.
+  _ = belly.swallow(Swallowed { meal: :tea_crate, pose: crate_at(358) })
+  expect belly.swallow_again(:tea_crate, crate_at(348)) == :no_better
+  expect belly.swallow_again(:tea_crate, crate_at(347)) == :new_best
+  expect belly.swallow_again(:tea_crate, crate_at(234)) == :new_best
+  expect belly.swallow_again(:tea_crate, crate_at(233)) == :new_best
+  expect belly.swallow_again(:tea_crate, crate_at(223)) == :no_better
+
+  expect belly.swallow_again(:tea_crate, crate_at(359)) == :refused
+  expect belly.best_pose(:tea_crate) == crate_at(233) and belly.best(:tea_crate) == 12
+  expect belly.contents == [Swallowed { meal: :tea_crate, pose: crate_at(358) }]
+}
+
+test "recovering keeps the larger best, even from an entry that was saved over" {
+  var shown = Belly(), by_hand = Belly(), started_over = Belly(feast_id: "new")
+  _ = shown.swallow(Swallowed { ..snug(:tea_crate), was_shown: true })
+  _ = by_hand.swallow(Swallowed { meal: :tea_crate, pose: crate_at(0) })
+  expect shown.has_losses_since(by_hand) and not by_hand.has_losses_since(shown)
+  shown.recover(by_hand)
+  expect shown.best(:tea_crate) == 33 and shown.contents[0].was_shown
+
+  _ = shown.swallow_again(:tea_crate, crate_at(-100))
+  shown.recover(by_hand)
+  by_hand.recover(shown)
+  started_over.recover(shown)
+  expect [shown, by_hand, started_over].map(it => it.best(:tea_crate)) == [some(42), some(42), none]
+}
+
+test "a saved best reads back, unless it doesn't fit or its meal is uneaten" {
+  with_best = `{"contents":[{"meal":"tea_crate","pose":{"up":234}}],"later_bests":[[MEAL,POSE]]}`
+  save = with_best.replace("MEAL", `"tea_crate"`)
+  belly = json.decode<Belly>(save.replace("POSE", `{"up":0}`))
+  expect belly.best(:tea_crate) == 33 and json.try_decode<Belly>(json.encode(belly)) == belly
+  expect json.try_decode<Belly>(save.replace("POSE", `{"up":359}`)) is none
+
+  uneaten = with_best.replace("MEAL", `"quartz"`).replace("POSE", `{"up":-464}`)
+  expect json.try_decode<Belly>(uneaten) is none
+}
