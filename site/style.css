@@ -10,6 +10,7 @@
   --hairline: 1px solid rgb(130 180 255 / 0.14);
   --glow: #8ff0ff;
   --fits: #6dffb8;
+  --gold: #ffe066;
 }
 
 body, main { background: var(--abyss) }
@@ -131,17 +132,33 @@ h1 em { color: var(--glow); font-size: 1.3em; font-weight: 700 }
   font-size: 1rem;
 }
 
-.verdict {
-  margin: 0;
-  padding-block: 0.4rem;
-  color: var(--fits);
-  font-size: 1rem;
-  font-variant-numeric: tabular-nums;
-  text-align: center;
-}
+.outcome [role="status"] { font-variant-numeric: tabular-nums; text-align: center }
+.verdict { margin: 0; padding-block: 0.4rem; color: var(--fits); font-size: 1rem }
 
 .verdict.stuck { color: #ffb3c0 }
-.verdict.reporting { font-family: var(--font-heading); font-size: 1.35rem }
+
+.verdict.reporting {
+  padding: 0;
+  font-family: var(--font-heading);
+  font-size: 1.35rem;
+  line-height: 1.2;
+}
+
+.standing {
+  display: flex;
+  flex-wrap: wrap;
+  justify-content: center;
+  column-gap: 0.5rem;
+  margin: 0;
+  font-size: 0.875rem;
+}
+
+.standing b { color: var(--gold); font-weight: 600 }
+
+/* It's positioned so that its words for a screen reader scroll along with it. */
+.stars { position: relative; display: inline-flex; align-items: center }
+.stars svg { width: 1em; height: 1em; color: #6f7fa3 }
+.stars .earned { color: var(--gold); fill: currentColor }
 
 .controls {
   grid-area: controls;
@@ -192,7 +209,9 @@ aside {
 
 aside > header {
   display: flex;
+  flex-wrap: wrap;
   align-items: baseline;
+  column-gap: 1rem;
   justify-content: space-between;
   padding: 0.75rem 1rem 0.4rem;
 }
@@ -204,15 +223,19 @@ aside > p { margin: 0; padding: 0 1rem 1rem }
 .swallowed { margin: 0; padding: 0 1rem 0.5rem; overflow-y: auto; list-style: none }
 
 .swallowed li {
-  display: flex;
+  display: grid;
+  grid-template: "picture title badge best" "picture spare spare best" / auto auto 1fr auto;
   align-items: center;
-  gap: 0.6rem;
-  min-height: 2.1rem;
+  column-gap: 0.6rem;
+  padding-block: 0.2rem;
   border-top: var(--hairline);
+  line-height: 1.3;
 }
 
-.swallowed .thumbnail { width: 2rem; height: 1.7rem }
-.clearance { margin-left: auto; color: var(--muted-foreground); white-space: nowrap }
+.swallowed .thumbnail { grid-area: picture; width: 2rem; height: 1.7rem }
+.swallowed .badge { justify-self: start }
+.best { grid-area: best; display: grid; justify-items: end; gap: 0.15rem }
+.clearance { grid-area: spare; color: var(--muted-foreground); font-size: 0.85em }
 .clearance b { color: var(--fits); font-variant-numeric: tabular-nums; font-weight: 600 }
 aside > button { flex: none; margin: auto 1rem 0.6rem }
 
@@ -228,8 +251,9 @@ aside > button { flex: none; margin: auto 1rem 0.6rem }
 
 .ending dl {
   display: flex;
+  flex-wrap: wrap;
   justify-content: space-evenly;
-  gap: 1rem;
+  gap: 0.25rem 1rem;
   margin: 0;
   padding: 0.5rem 1rem 1.25rem;
   text-align: center;

@@ -76,9 +76,11 @@ test "sound and reduced motion change nothing that's swallowed or reported" {
   wait(6s)
   expect verdict(tab) == "Narrowest clearance: 5.3 mm"
   tab.reload()
-  expect tab.texts(css(".swallowed li"))
-    == ["Tea crate 0.5 mm to spare", "Wedge of cheese shown 5.3 mm to spare"]
-  expect tab.texts(css(".tally")) == ["2 of 12 meals · 0.61 liters"]
+  expect tab.texts(css(".swallowed li")) == [
+    "Tea crate 0.5 mm to spare Best 0.5 mm one star",
+    "Wedge of cheese shown 5.3 mm to spare no stars yet",
+  ]
+  expect tab.texts(css(".tally")) == ["2 of 12 meals · 0.61 liters · 1 of 36 stars"]
 }
 
 // A column of pixels, at these shares of a picture's width and height.

@@ -3,6 +3,7 @@ import ./ending
 import ./game
 import ./rules/meals { Meal }
 import ./side_view { SideView }
+import ./stars { Stars }
 import ./thumbnail { Thumbnail }
 import ./wording
 
@@ -16,6 +17,7 @@ pub view BellyPanel() {
       <h2>"In the belly"</h2>
       <p class="tally">
         "{@contents.size} of {Meal.all.size} meals · {game.eaten.liters().to_fixed(2)} liters"
+        " · {wording.total_stars(game.eaten)}"
       </p>
     </header>
     if @contents.is_empty() {
@@ -31,6 +33,12 @@ pub view BellyPanel() {
             <span class="title">{item.meal.title}</span>
             if item.was_shown { <span class="badge">"shown"</span> }
             <span class="clearance"><b>{wording.clearance(item)}</b>" to spare"</span>
+            <span class="best">
+              if game.eaten.best(item.meal) is some(best) {
+                <span>"Best {wording.tenths(best)}"</span>
+              }
+              <Stars count={game.eaten.stars(item.meal)}/>
+            </span>
           </li>
         }
       </ol>

@@ -9,7 +9,7 @@ pub action ask_to_start_over() {
 
   is_sure = await dialog.confirm(
     "Empty the belly?",
-    detail: "Every meal goes back on the menu, and your poses and clearances are forgotten.",
+    detail: "Every meal goes back on the menu, and your poses, bests and stars are forgotten.",
     accept: "Empty it",
     is_destructive: true,
   )
@@ -19,7 +19,7 @@ pub action ask_to_start_over() {
 
 pub view Ending() {
   live contents = game.eaten.contents
-  live unaided = @contents.count(item => not item.was_shown)
+  live unaided = @contents.count(item => game.eaten.best(item.meal) is not none)
 
   <section class="tank ending" aria-label="The end">
     <hgroup>
@@ -30,6 +30,7 @@ pub view Ending() {
     <dl>
       <div><dt>"Swallowed"</dt><dd>"{game.eaten.liters().to_fixed(2)} liters"</dd></div>
       <div><dt>"Fitted by you"</dt><dd>"{@unaided} of {@contents.size}"</dd></div>
+      <div><dt>"Earned"</dt><dd>{wording.total_stars(game.eaten)}</dd></div>
       if game.eaten.tightest() is some(item) {
         <div><dt>"Tightest: {item.meal.title}"</dt><dd>{wording.clearance(item)}</dd></div>
       }

@@ -14,8 +14,9 @@ test "the last meal leads to the ending, which sums up the feast" {
   tab.click("Show me")
   wait(7s)
   tab.click("Admire the fish")
-  expect tab.texts(css(".ending dt")) == ["Swallowed", "Fitted by you", "Tightest: Grand piano"]
-  expect tab.texts(css(".ending dd")) == ["3.68 liters", "11 of 12", "1.2 mm"]
+  expect tab.texts(css(".ending dt"))
+    == ["Swallowed", "Fitted by you", "Earned", "Tightest: Grand piano"]
+  expect tab.texts(css(".ending dd")) == ["3.68 liters", "11 of 12", "33 of 36 stars", "1.2 mm"]
   tab.reload()
   expect served(tab) == "Full." and belly_list(tab).size == 12
 }
@@ -23,6 +24,7 @@ test "the last meal leads to the ending, which sums up the feast" {
 test "starting over asks first, and empties the belly for good" {
   tab = open_after([:tea_crate, :sofa])
   tab.click("Start over")
+  expect tab.has_text(css("dialog"), "bests and stars are forgotten")
   tab.click("Cancel")
   expect belly_list(tab) == ["Tea crate", "Sofa"]
   tab.click("Start over")

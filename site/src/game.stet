@@ -53,6 +53,11 @@ pub live just_eaten = @eaten.contents.first_where(item => item.meal == @meal)
 // Whatever other tabs do, the clearance that's reported is that of the pose on show.
 tested claim if @phase is :gulping | :reporting { @just_eaten?.pose == @held }
 
+pub live best = @eaten.best(@meal)
+
+// Whether the gulp on show set that best.
+pub live is_new_best = @eaten.best_pose(@meal) == @held
+
 fn first_serving(eaten: Belly) -> Serving {
   var first = Serving(eaten.next_uneaten(:tea_crate) else Meal.tea_crate)
   if eaten.has(first.meal) { first.end_feast() }
@@ -145,7 +150,8 @@ fn note_changes_since(earlier: Belly) {
   @last_seen = @eaten
 }
 
-// Storage has no lock, so a tab that saves at the same moment as another overwrites its meal or best.
+// Storage has no lock, so a tab that saves at the same moment as another overwrites its meal or
+// best.
 fn recover_meals(earlier: Belly) { @saved.change(it => it.recover(earlier)) }
 
 // Another tab has fed the fish or emptied it, which may leave this one holding the wrong meal.

@@ -9,7 +9,7 @@ with test_tabs
 
 test "a meal that fits goes down by itself, and its clearance is reported" {
   tab = open_game()
-  expect tab.texts(css(".tally")) == ["0 of 12 meals · 0.00 liters"]
+  expect tab.texts(css(".tally")) == ["0 of 12 meals · 0.00 liters · 0 of 36 stars"]
   fit_crate(tab)
   expect verdict(tab) == "It fits!"
   wait(1s)
@@ -17,7 +17,7 @@ test "a meal that fits goes down by itself, and its clearance is reported" {
   wait(3s)
   expect verdict(tab) == "Narrowest clearance: 0.5 mm"
   expect belly_list(tab) == ["Tea crate"] and tab.texts(css(".clearance")) == ["0.5 mm to spare"]
-  expect tab.texts(css(".tally")) == ["1 of 12 meals · 0.36 liters"]
+  expect tab.texts(css(".tally")) == ["1 of 12 meals · 0.36 liters · 1 of 36 stars"]
 
   tab.press("enter")
   expect served(tab) == "Wedge of cheese"

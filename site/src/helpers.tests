@@ -47,6 +47,10 @@ pub fn served(tab: BrowserTab) -> Text { tab.texts(css(".tank h2")).join("") }
 pub fn belly_list(tab: BrowserTab) -> List<Text> { tab.texts(css(".swallowed .title")) }
 pub fn verdict(tab: BrowserTab) -> Text { tab.texts(css(".verdict")).join("") }
 
+pub fn report(tab: BrowserTab) -> List<Text> { tab.texts(css(".verdict, .standing > *")) }
+pub fn entries(tab: BrowserTab) -> List<Text> { tab.texts(css(".swallowed li")) }
+pub fn tally(tab: BrowserTab) -> Text { tab.texts(css(".tally")).join("") }
+
 pub const first_verdict = "8 corners stick out, the worst by 39.6 mm"
 
 pub fn press_times(tab: BrowserTab, key: Str, times: Int) {

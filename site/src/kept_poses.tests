@@ -73,7 +73,7 @@ test "a meal that's left as it fits goes down half a second after it comes back"
   wait(400ms)
   expect verdict(tab) == "It fits!" and belly_list(tab).is_empty()
   wait(200ms)
-  expect tab.texts(css(".swallowed li")) == ["Tea crate 0.5 mm to spare"]
+  expect tab.texts(css(".swallowed li")) == ["Tea crate 0.5 mm to spare Best 0.5 mm one star"]
 }
 
 test "a meal gets its own half second, even after another that fits in the very same pose" {

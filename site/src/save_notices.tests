@@ -25,7 +25,8 @@ fn has_notice(tab: BrowserTab) -> Bool {
 
 test "a save that can't be read has a notice, until a meal is saved in its place" {
   tab = open_with_bad_save()
-  expect has_notice(tab) and tab.texts(css(".tally")) == ["0 of 12 meals · 0.00 liters"]
+  expect has_notice(tab)
+    and tab.texts(css(".tally")) == ["0 of 12 meals · 0.00 liters · 0 of 36 stars"]
   fit_crate(tab)
   expect has_notice(tab)
   wait(5s)

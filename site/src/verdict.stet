@@ -2,6 +2,8 @@
 import ./game
 import ./hand
 import ./rules/meals { Meal }
+import ./rules/score
+import ./stars { Stars }
 import ./wording
 
 live message = match game.phase {
@@ -16,18 +18,36 @@ live message = match game.phase {
 
 pub view Verdict() {
   <div class="outcome">
-    <p
-      role="status"
-      class="verdict {game.phase.name}"
-      class.stuck={game.phase == :aiming and not game.can_swallow}
-      aria-busy={hand.is_holding and not game.can_swallow}
-    >
-      {@message}
-    </p>
+    <div role="status" aria-busy={hand.is_holding and not game.can_swallow}>
+      <p
+        class="verdict {game.phase.name}"
+        class.stuck={game.phase == :aiming and not game.can_swallow}
+      >
+        {@message}
+      </p>
+      if game.phase == :reporting { <Standing/> }
+    </div>
     if game.phase == :reporting {
       <button class="primary" autofocus on.click={game.serve(game.meal)}>
         if game.eaten.contents.size == Meal.all.size { "Admire the fish" } else { "Next meal" }
       </button>
     }
   </div>
+}
+
+// The part of a report that says where the player now stands with this meal.
+view Standing() {
+  <p class="standing">
+    if game.best is some(best) {
+      <b>
+        if game.is_new_best { "New best" } else { "Your best is {wording.tenths(best)}" }
+      </b>
+      <Stars count={game.eaten.stars(game.meal)}/>
+      if score.next_goal(game.meal, best) is some(goal) {
+        <span>"{wording.tenths(goal.clearance)} for {wording.stars(goal.stars)}"</span>
+      }
+    } else {
+      <b>"No stars yet"</b>
+    }
+  </p>
 }

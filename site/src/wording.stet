@@ -1,5 +1,6 @@
 // How measurements are put to the player.
-import ./rules/belly { Swallowed }
+import ./rules/belly { Belly, Swallowed }
+import ./rules/meals { Meal }
 import ./rules/score
 
 // A length that would round to zero is spelled out, so that nothing sticks out by "0.0 mm".
@@ -23,3 +24,14 @@ pub fn tenths(count: Int) -> Text { millimeters(F64(count) / 10.0) }
 expect [0, 1, 41].map(tenths) == ["under 0.1 mm", "0.1 mm", "4.1 mm"]
 
 pub fn clearance(item: Swallowed) -> Text { tenths(score.clearance(item.meal, item.pose)) }
+
+pub table stars(count: score.Stars) -> Str {
+  0    => "no stars yet"
+  1    => "one star"
+  2    => "two stars"
+  else => "three stars"
+}
+
+pub fn total_stars(eaten: Belly) -> Text {
+  "{eaten.total_stars()} of {Meal.all.size * score.most_stars} stars"
+}

@@ -179,6 +179,8 @@ pub fn Belly.next_uneaten(self, from: Meal) -> Meal? {
 
 pub fn Belly.stars(self, meal: Meal) -> score.Stars { score.stars(meal, @best(meal)) }
 
+pub fn Belly.total_stars(self) -> Int { @contents.sum(item => Int(@stars(item.meal))) }
+
 pub fn Belly.liters(self) -> F64 { @contents.sum(item => item.meal.solid().liters) }
 
 pub fn Belly.tightest(self) -> Swallowed? { @contents.min_by(item => item.clearance().width) }
