@@ -125,6 +125,8 @@ h1 em { color: var(--glow); font-size: 1.3em; font-weight: 700 }
   padding: 0.25rem 0.5rem;
 }
 
+.choices { display: flex; gap: 0.5rem }
+
 .outcome button {
   min-height: 2.75rem;
   padding-inline: 1.4rem;
@@ -183,18 +185,21 @@ h1 em { color: var(--glow); font-size: 1.3em; font-weight: 700 }
 }
 
 .meals button {
-  display: flex;
-  justify-content: center;
+  display: grid;
+  place-content: center;
+  place-items: end center;
   padding: 0.25rem 0;
   border: var(--hairline);
   border-radius: var(--radius);
   background: #0a1530;
 }
 
+.meals button > * { grid-area: 1 / 1 }
+.meals button.eaten { border-style: dashed; background: none }
 .meals button:enabled:hover { background: #14264e }
 .meals button[aria-pressed="true"] { border-color: var(--glow); background: #14264e }
-.meals button.eaten { border-style: dashed; background: none; opacity: 1 }
-.eaten .thumbnail { filter: grayscale(1); opacity: 0.2 }
+.eaten .thumbnail { filter: grayscale(0.6); opacity: 0.45 }
+.meals .stars { font-size: 0.75rem }
 .thumbnail { flex: none; width: 2.75rem; height: 2.4rem }
 
 aside {
@@ -240,7 +245,7 @@ aside > p { margin: 0; padding: 0 1rem 1rem }
 aside > button { flex: none; margin: auto 1rem 0.6rem }
 
 .ending {
-  grid-area: stage / stage / meals / meals;
+  grid-area: stage / stage / controls / controls;
   display: grid;
   grid-template: auto minmax(0, 1fr) auto / minmax(0, 1fr);
   background: var(--water);

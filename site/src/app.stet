@@ -26,13 +26,18 @@ claim before game.empty_belly() { dialog.confirm returned true }
 // A gulp begins only once the belly has taken the meal on show, in the pose on show.
 claim before Serving.begin_gulp(shown) {
   any Belly.swallow(_, item) returned true { item.meal == shown.meal and item.pose == shown.held }
+    or any Belly.swallow_again(_, meal, held) returned outcome {
+      outcome != :refused and meal == shown.meal and held == shown.held
+    }
 }
 
-// Only one function feeds a belly. That it feeds the saved one is tested.
+// Only one function feeds a belly, and only one more gives it a new best. That they feed the saved
+// one is tested.
 claim never uses Belly.swallow except [game.offer]
+claim never uses Belly.swallow_again except [game.offer_again, Belly.recover]
 
-// Nothing else is saved, so no other handler can drop or change an entry in the belly's list.
-claim never uses Storage.set except [game.offer, game.recover_meals, game.empty_belly, sound.toggle]
+// Nothing else is saved, so no other handler can drop or change an entry or a best.
+claim never uses Storage.set except [game.offer, game.offer_again, game.recover_meals, game.empty_belly, sound.toggle]
 
 // The fish waits for a meal to be let go and to come to rest, so it never snatches one mid-move.
 task swallow_what_fits {
@@ -52,6 +57,7 @@ view Page() {
     </header>
     <SaveNotices/>
     if game.phase == :full { <Ending/> } else { <Feeding/> }
+    <Menu/>
     <BellyPanel/>
     <dialog.ConfirmDialog/>
     <tooltips.Tooltips/>
@@ -73,5 +79,4 @@ view Feeding() {
     <Verdict/>
   </section>
   <div class="controls"><hand.Tools/><HintButtons/></div>
-  <Menu/>
 }

@@ -1,10 +1,11 @@
 // The state of play.
 import page
 import storage
-import ./rules/belly { Belly, Swallowed }
+import ./rules/belly { Belly, Outcome, Swallowed }
 import ./rules/fit
 import ./rules/meals { Meal, stored_pose }
-import ./rules/pose { Vec2, Vec3 }
+import ./rules/pose { Pose, Vec2, Vec3 }
+import ./rules/score
 import ./rules/serving { Serving }
 
 const showing_milliseconds = 1600.0
@@ -37,6 +38,7 @@ var on_show = first_serving(@eaten)
 pub live meal = @on_show.meal
 pub live held = @on_show.held
 pub live phase = @on_show.phase
+pub live is_second_helping = @on_show.is_second_helping
 
 pub var has_hint = false
 
@@ -45,18 +47,32 @@ pub var gulp = 0.0
 
 pub live flagged = fit.flagged(@meal.solid().corners, @held)
 pub live overhang = fit.overhang(@meal.solid().corners, @held)
-pub live can_swallow = @phase == :aiming and @meal.fits(@held)
+pub live narrowest_gap = fit.narrowest_gap(@meal.solid().corners, @held)
+pub live clearance = score.clearance(@meal, @held)
+pub live is_fitting = @phase == :aiming and @meal.fits(@held)
 
-// The belly's entry for the meal that has just gone down.
-pub live just_eaten = @eaten.contents.first_where(item => item.meal == @meal)
+// A first serving goes down by itself, and a second helping only when it's fed.
+pub live can_swallow = @is_fitting and not @is_second_helping
+pub live can_feed = @is_fitting and @is_second_helping
 
-// Whatever other tabs do, the clearance that's reported is that of the pose on show.
-tested claim if @phase is :gulping | :reporting { @just_eaten?.pose == @held }
+// How the belly lists the meal on show.
+live entry = @eaten.contents.first_where(item => item.meal == @meal)
 
 pub live best = @eaten.best(@meal)
 
-// Whether the gulp on show set that best.
-pub live is_new_best = @eaten.best_pose(@meal) == @held
+// Whatever other tabs do, a first gulp is listed in the pose on show, and the best that's reported
+// with a second helping is at least its clearance.
+tested claim if @phase is :gulping | :reporting {
+  if @is_second_helping {
+    @best is some(room) and room >= @clearance
+  } else {
+    @entry?.pose == @held
+  }
+}
+
+// The best that the latest gulp set is new until another tab beats it.
+var has_set_best = false
+pub live is_new_best = @has_set_best and @eaten.best_pose(@meal) == @held
 
 fn first_serving(eaten: Belly) -> Serving {
   var first = Serving(eaten.next_uneaten(:tea_crate) else Meal.tea_crate)
@@ -68,7 +84,7 @@ pub fn turn(radians: Vec3) { @on_show.move_by_hand(@held.turned(radians)) }
 
 pub fn nudge(millimeters: Vec2) { @on_show.move_by_hand(@held.nudged(millimeters)) }
 
-pub fn reset_pose() { @on_show.move_by_hand(@meal.first_pose()) }
+pub fn reset_pose() { @on_show.move_by_hand(@eaten.starting_pose(@meal)) }
 
 pub fn toggle_hint() { @has_hint = not @has_hint }
 
@@ -100,6 +116,14 @@ pub fn serve(wanted: Meal) {
   @gulp = 0.0
 }
 
+// Serves this meal, as a second helping if it has been eaten.
+pub fn pick(wanted: Meal) {
+  if not @eaten.has(wanted) { return serve(wanted) }
+  @on_show.serve_again(wanted, @eaten)
+  @has_hint = false
+  @gulp = 0.0
+}
+
 // The meal is saved before it starts to slide, so that closing the page halfway doesn't lose it.
 pub fn swallow() {
   // Saving may run `catch_up`, so this holds on to the meal that's offered.
@@ -109,6 +133,7 @@ pub fn swallow() {
   if offer(item) {
     shown.begin_gulp()
     @on_show = shown
+    @has_set_best = not item.was_shown
     note_changes_since(earlier)
   } else {
     serve(@meal)
@@ -124,6 +149,29 @@ fn offer(item: Swallowed) -> Bool {
   claim if result { item.meal.fits(item.pose) }
 
   @saved.change(it => it.swallow(item))
+}
+
+// Sends a second helping down. As in `swallow`, what it earns is saved first.
+pub fn feed() {
+  var shown = @on_show
+  if not @can_feed { return }
+
+  earlier = @last_seen
+  outcome = offer_again(shown.meal, shown.held)
+  if outcome == :refused { return serve(@meal) }
+  shown.begin_gulp()
+  @on_show = shown
+  @has_set_best = outcome == :new_best
+  note_changes_since(earlier)
+}
+
+fn offer_again(fed: Meal, pose: Pose) -> Outcome {
+  // No pose becomes a best unless it's how the player is holding a second helping.
+  proved require @on_show.is_second_helping and @on_show.phase == :aiming
+  proved require fed == @on_show.meal and pose == @on_show.own_pose(fed)
+  claim if result != :refused { fed.fits(pose) }
+
+  @saved.change(it => it.swallow_again(fed, pose))
 }
 
 task slide_down {
@@ -162,7 +210,7 @@ fn catch_up() {
 
   is_stale = match @phase {
     :aiming | :showing => @eaten.has(@meal)
-    :gulping | :reporting => @just_eaten?.pose != @held
+    :gulping | :reporting => @entry?.pose != @held
     :full => true
   }
 

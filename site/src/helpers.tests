@@ -69,6 +69,30 @@ pub fn fit_crate(tab: BrowserTab) {
   press_times(tab, "s", 2)
 }
 
+// Presses each of these keys, which have spaces between them.
+pub fn press_keys(tab: BrowserTab, keys: Str) {
+  for key in keys.split(' ') { tab.press(key) }
+}
+
+// Long enough for a meal to rest and go down, even at one frame a second.
+pub fn finish_gulp() { wait(5s) }
+
+// Opens a new game, and plays it as far as the report on the crate, which has 0.5 mm to spare.
+pub fn open_with_crate_eaten() -> BrowserTab {
+  tab = open_game()
+  tab.set_frame_rate(1)
+  fit_crate(tab)
+  finish_gulp()
+  tab
+}
+
+pub const serve_crate = css(`.meals [aria-label^="Serve Tea crate"]`)
+
+pub fn start_over(tab: BrowserTab) {
+  tab.click("Start over")
+  tab.click("Empty it")
+}
+
 // Where on the stage a place is, if it's given in millimeters from the middle of the mouth.
 pub fn pixel_of(tab: BrowserTab, x: F64, y: F64) -> (F64, F64) {
   box = tab.bounding_box(stage)

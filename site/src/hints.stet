@@ -81,7 +81,7 @@ pub view HintButtons() {
     <button
       class="ghost"
       data-tip="Feeds this one for you. The list will say so."
-      disabled={not @is_aiming}
+      disabled={not @is_aiming or game.is_second_helping}
       on.click={game.show_answer()}
     >
       <Icon name={icons.wand_sparkles}/>"Show me"

@@ -3,7 +3,7 @@ import json
 import random
 import test_tabs { BrowserTab, css, wait }
 import ./helpers {
-  belly_list, first_verdict, fit_crate, open_after, open_game, press_times, served,
+  belly_list, first_verdict, fit_crate, open_after, open_game, press_times, served, start_over,
   turn_crate_end_on, verdict,
 }
 import ./rules/belly { Belly, Swallowed }
@@ -18,11 +18,6 @@ fn open_with_crate_turned() -> BrowserTab {
   tab.set_frame_rate(2)
   turn_crate_end_on(tab)
   tab
-}
-
-fn start_over(tab: BrowserTab) {
-  tab.click("Start over")
-  tab.click("Empty it")
 }
 
 test "a meal keeps its pose while another is reset, until a reload" {

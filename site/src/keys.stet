@@ -14,6 +14,7 @@ table Move     | label: Str              | shortcut: Str {
   nudge_right  | "Nudge right"           | "d"
   nudge_up     | "Nudge up"              | "w"
   nudge_down   | "Nudge down"            | "s"
+  feed         | "Feed a second helping" | "f"
 }
 
 table Stride | prefix: Str | degrees: F64 | millimeters: F64 {
@@ -47,10 +48,11 @@ pub fn press(event: KeyEvent) {
     :nudge_right => game.nudge(vec2(distance, 0.0))
     :nudge_up => game.nudge(vec2(0.0, distance))
     :nudge_down => game.nudge(vec2(0.0, -distance))
+    :feed => game.feed()
   }
 }
 
 pub view KeyList() {
   <shortcuts.Sheet commands={commands(:coarse)}/>
-  <p>"Hold Shift with any of these keys for a tenth of the step."</p>
+  <p>"Hold Shift with a key that moves the meal, for a tenth of the step."</p>
 }

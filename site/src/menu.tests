@@ -5,9 +5,10 @@ import ./helpers {
 
 with test_tabs
 
-test "any meal can be served, unless it has been eaten" {
+test "any meal can be served, and one that has been eaten shows its stars" {
   tab = open_after([:sofa])
-  expect tab.is_disabled("Serve Sofa") and tab.count(css(".meals :disabled")) == 1
+  expect tab.name_of(css(".meals .eaten")) == "Serve Sofa again, three stars"
+  expect tab.count(css(".meals .earned")) == 3 and tab.count(css(".meals :disabled")) == 0
   tab.click("Serve Grand piano")
   expect served(tab) == "Grand piano"
   expect tab.name_of(css(".meals [aria-pressed=true]")) == "Serve Grand piano"

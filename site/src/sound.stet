@@ -47,7 +47,7 @@ fn play(from: F64, to: F64, length: F64, volume: F64, delay: F64 = 0.0) {
 }
 
 task chime {
-  run while game.can_swallow
+  run while game.is_fitting
   restart on game.meal
 
   play(880.0, 880.0, 0.35, 0.07)

@@ -58,9 +58,7 @@ fn draw(pen: Pen, pixel: F64, seconds: F64) {
       marks.draw_against_lips(pen, facets, ghost, flags, pixel)
     }
     :gulping => draw_receding(pen, facets, pixel)
-    :reporting => if game.just_eaten is some(item) {
-      marks.draw_trace(pen, facets, item.pose.project(item.clearance().corner).vector(), pixel)
-    }
+    :reporting => marks.draw_trace(pen, facets, game.held.project(game.narrowest_gap.corner).vector(), pixel)
     :full => return
   }
 }

@@ -8,11 +8,11 @@ import ./wording
 
 live message = match game.phase {
   :aiming if game.can_swallow => if hand.is_holding { "It fits! Let go." } else { "It fits!" }
+  :aiming if game.can_feed => "It fits, with {wording.tenths(game.clearance)} to spare"
   :aiming => wording.sticking_out(game.flagged.size, game.overhang)
   :showing => "Like this…"
   :gulping => "Down it goes…"
-  :reporting =>
-    game.just_eaten.map(item => "Narrowest clearance: {wording.clearance(item)}") else ""
+  :reporting => "Narrowest clearance: {wording.tenths(game.clearance)}"
   :full => "There's nothing left to swallow."
 }
 
@@ -21,16 +21,26 @@ pub view Verdict() {
     <div role="status" aria-busy={hand.is_holding and not game.can_swallow}>
       <p
         class="verdict {game.phase.name}"
-        class.stuck={game.phase == :aiming and not game.can_swallow}
+        class.stuck={game.phase == :aiming and not game.is_fitting}
       >
         {@message}
       </p>
       if game.phase == :reporting { <Standing/> }
     </div>
     if game.phase == :reporting {
-      <button class="primary" autofocus on.click={game.serve(game.meal)}>
-        if game.eaten.contents.size == Meal.all.size { "Admire the fish" } else { "Next meal" }
-      </button>
+      <div class="choices">
+        <button on.click={game.pick(game.meal)}>"Try again"</button>
+        <button class="primary" autofocus on.click={game.serve(game.meal)}>
+          if game.eaten.contents.size == Meal.all.size { "Admire the fish" } else { "Next meal" }
+        </button>
+      </div>
+    } else if game.phase == :aiming and game.is_second_helping {
+      <div class="choices">
+        <button class="primary" disabled={not game.can_feed} aria-keyshortcuts="F" on.click={game.feed()}>
+          "Feed"
+        </button>
+        <button on.click={game.serve(game.meal)}>"Done"</button>
+      </div>
     }
   </div>
 }

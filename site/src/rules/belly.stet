@@ -75,6 +75,9 @@ pub fn Belly.best_pose(self, meal: Meal) -> Pose? {
 // That clearance, in tenths of a millimeter.
 pub fn Belly.best(self, meal: Meal) -> Int? { score.clearance(meal, try @best_pose(meal)) }
 
+// Where a meal starts from, and where Reset puts it.
+pub fn Belly.starting_pose(self, meal: Meal) -> Pose { @best_pose(meal) else meal.first_pose() }
+
 fn Belly.is_beaten_by(self, meal: Meal, held: Pose) -> Bool {
   best = @best(meal) else return true
   score.clearance(meal, held) > best

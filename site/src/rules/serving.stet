@@ -1,4 +1,5 @@
 // The meal that's on show, how it's held and how far it has got, and how the others were left.
+import ./belly { Belly }
 import ./meals { Meal }
 import ./pose { Pose }
 
@@ -8,6 +9,7 @@ pub type Serving {
   pub readonly meal: Meal,
   pub readonly held: Pose,
   pub readonly phase: Phase,
+  pub readonly is_second_helping: Bool = false,
   moved: Map<Meal, Pose> = Map(),  // This is how the player last held each meal that they've moved.
 }
   // No meal is seen to go down, or has a clearance reported, while any of it sticks out.
@@ -26,8 +28,10 @@ pub type Serving {
   }
   // The player is only ever handed a meal in a pose of their own, and never one that Show me found.
   claim if @phase == :aiming { @held == @own_pose(@meal) }
-  // Switching meals and Show me leave every such pose as it was.
-  claim every method except [move_by_hand, begin_gulp, forget_poses] {
+  // Show me is off in a second helping.
+  claim if @is_second_helping { @phase is :aiming | :gulping | :reporting }
+  // Switching to an uneaten meal and Show me leave every such pose as it was.
+  claim every method except [move_by_hand, serve_again, begin_gulp, forget_poses] {
     every meal: Meal { @own_pose(meal) == (old self).own_pose(meal) }
   }
 
@@ -43,10 +47,25 @@ pub fn Serving.own_pose(self, meal: Meal) -> Pose { @moved.get(meal) else meal.f
 
 pub fn Serving.switch_to(edit self, meal: Meal) {
   claim @phase == :aiming and @meal == meal and @held == (old self).own_pose(meal)
+  claim not @is_second_helping
 
   @held = @own_pose(meal)
   @meal = meal
   @phase = :aiming
+  @is_second_helping = false
+}
+
+pub fn Serving.serve_again(edit self, meal: Meal, eaten: Belly) {
+  claim @phase == :aiming and @meal == meal and @is_second_helping
+
+  // It comes as it was last held, or else as it was for its best, or else as it first arrived.
+  claim @held == ((old @moved).get(meal) else eaten.best_pose(meal) else meal.first_pose())
+  claim every other: Meal { other == meal or @own_pose(other) == (old self).own_pose(other) }
+
+  @held = @moved.get_or_insert(meal, eaten.starting_pose(meal))
+  @meal = meal
+  @phase = :aiming
+  @is_second_helping = true
 }
 
 pub fn Serving.move_by_hand(edit self, to: Pose) {
@@ -76,14 +95,14 @@ pub fn Serving.forget_poses(edit self) {
 }
 
 pub fn Serving.begin_showing(edit self) {
-  if @phase == :aiming { @phase = :showing }
+  if @phase == :aiming and not @is_second_helping { @phase = :showing }
 }
 
 pub fn Serving.glide(edit self, to: Pose) {
   if @phase == :showing { @held = to }
 }
 
-// The meal's pose is forgotten, or it would go straight back down if the site's data were cleared.
+// The meal's pose is forgotten, so that its next helping starts from its best.
 pub fn Serving.begin_gulp(edit self) {
   proved require @meal.fits(@held)
   claim @phase == :gulping and @meal == old @meal and @held == old @held
@@ -99,4 +118,7 @@ pub fn Serving.end_gulp(edit self) {
   if @phase == :gulping { @phase = :reporting }
 }
 
-pub fn Serving.end_feast(edit self) { @phase = :full }
+pub fn Serving.end_feast(edit self) {
+  @phase = :full
+  @is_second_helping = false
+}
