@@ -171,7 +171,11 @@ fn offer_again(fed: Meal, pose: Pose) -> Outcome {
   proved require fed == @on_show.meal and pose == @on_show.own_pose(fed)
   claim if result != :refused { fed.fits(pose) }
 
-  @saved.change(it => it.swallow_again(fed, pose))
+  // This tab may not have heard yet of a Start over, which ends the second helping.
+  earlier = @last_seen
+  @saved.change(it => {
+    if it.was_started_over_since(earlier) { Outcome.refused } else { it.swallow_again(fed, pose) }
+  })
 }
 
 task slide_down {
@@ -192,9 +196,18 @@ pub fn empty_belly() {
   serve(:tea_crate)
 }
 
-// Starting over, in this tab or another, puts every meal back to its first pose.
+// Starting over, in this tab or another, puts every meal back to its first pose. Otherwise a pose is
+// kept until its meal goes down or leaves the belly, though no gulp interrupts a second helping.
 fn note_changes_since(earlier: Belly) {
   if @eaten.was_started_over_since(earlier) { @on_show.forget_poses() }
+  for other in Meal.all {
+    is_out = @is_second_helping and other == @meal
+    has_new_best = @eaten.best_pose(other) != earlier.best_pose(other)
+    if @eaten.has(other) != earlier.has(other) or (has_new_best and not is_out) {
+      @on_show.forget_pose(other)
+    }
+  }
+
   @last_seen = @eaten
 }
 
@@ -208,6 +221,7 @@ fn catch_up() {
   if @saved.found is not none and @eaten.has_losses_since(@last_seen) { recover_meals(@last_seen) }
   note_changes_since(@last_seen)
 
+  if @is_second_helping { return }
   is_stale = match @phase {
     :aiming | :showing => @eaten.has(@meal)
     :gulping | :reporting => @entry?.pose != @held

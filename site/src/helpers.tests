@@ -74,6 +74,11 @@ pub fn press_keys(tab: BrowserTab, keys: Str) {
   for key in keys.split(' ') { tab.press(key) }
 }
 
+pub fn feed(tab: BrowserTab) {
+  tab.click("Feed")
+  finish_gulp()
+}
+
 // Long enough for a meal to rest and go down, even at one frame a second.
 pub fn finish_gulp() { wait(5s) }
 

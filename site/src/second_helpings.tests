@@ -1,18 +1,13 @@
 // Playing an eaten meal again, in one tab.
-import test_tabs { BrowserTab, css, role, wait }
+import test_tabs { css, role, wait }
 import ./helpers {
-  entries, finish_gulp, first_verdict, fit_crate, hint_picture, open_after, open_game,
+  entries, feed, finish_gulp, first_verdict, fit_crate, hint_picture, open_after, open_game,
   open_with_crate_eaten, press_keys, press_times, report, save_after, serve_crate, served,
   start_over, tally, verdict,
 }
 import ./rules/meals { Meal }
 
 with test_tabs
-
-fn feed(tab: BrowserTab) {
-  tab.click("Feed")
-  finish_gulp()
-}
 
 test "a second helping waits to be fed, and changes the meal's best but not its entry" {
   set_time_limit(120s)

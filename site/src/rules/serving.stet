@@ -31,7 +31,7 @@ pub type Serving {
   // Show me is off in a second helping.
   claim if @is_second_helping { @phase is :aiming | :gulping | :reporting }
   // Switching to an uneaten meal and Show me leave every such pose as it was.
-  claim every method except [move_by_hand, serve_again, begin_gulp, forget_poses] {
+  claim every method except [move_by_hand, serve_again, begin_gulp, forget_pose, forget_poses] {
     every meal: Meal { @own_pose(meal) == (old self).own_pose(meal) }
   }
 
@@ -82,12 +82,24 @@ pub fn Serving.move_by_hand(edit self, to: Pose) {
   @moved[@meal] = to
 }
 
-// Puts every meal back to its first pose, and calls off Show me. A gulp goes on.
+// Puts every meal back to its first serving and its first pose, and calls off Show me. A gulp goes
+// on.
 pub fn Serving.forget_poses(edit self) {
-  claim every meal: Meal { @own_pose(meal) == meal.first_pose() }
+  claim not @is_second_helping and every meal: Meal { @own_pose(meal) == meal.first_pose() }
   claim @meal == old @meal and @phase == (if old @phase == :showing { :aiming } else { old @phase })
 
   @moved = Map()
+  @forget_pose(@meal)
+}
+
+// Does the same for one meal.
+pub fn Serving.forget_pose(edit self, meal: Meal) {
+  claim @meal == old @meal and @own_pose(meal) == meal.first_pose()
+  claim every other: Meal { other == meal or @own_pose(other) == (old self).own_pose(other) }
+
+  _ = @moved.swap_remove(meal)
+  if meal != @meal { return }
+  @is_second_helping = false
   if @phase is :aiming | :showing {
     @held = @meal.first_pose()
     @phase = :aiming
