@@ -55,6 +55,9 @@ pub live is_fitting = @phase == :aiming and @meal.fits(@held)
 pub live can_swallow = @is_fitting and not @is_second_helping
 pub live can_feed = @is_fitting and @is_second_helping
 
+// Whether the meal on show is listed in the belly, but isn't at rest there.
+pub live is_out_of_belly = @phase == :gulping or (@phase == :aiming and @is_second_helping)
+
 // How the belly lists the meal on show.
 live entry = @eaten.contents.first_where(item => item.meal == @meal)
 

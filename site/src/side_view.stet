@@ -14,8 +14,13 @@ live everything = profile.extremes + @skin + @placed.flat_map(it => it.corners()
 fn place_meals() -> List<Placed> {
   var all = List<Placed>()
   for berth, item in game.eaten.contents {
-    is_moving = game.phase == :gulping and item.meal == game.meal
-    all.push(place(item.meal, item.pose, berth, if is_moving { game.gulp } else { 1.0 }))
+    if game.is_out_of_belly and item.meal == game.meal {
+      // A second helping goes in as it's held, and turns as it sinks to lie as it did before.
+      pose = game.held.toward(item.pose, stomach.sunk_by(game.gulp))
+      all.push(place(item.meal, pose, berth, game.gulp))
+    } else {
+      all.push(place(item.meal, item.pose, berth, 1.0))
+    }
   }
 
   if not game.eaten.has(game.meal) { all.push(place(game.meal, game.held, all.size, 0.0)) }
@@ -41,10 +46,13 @@ fn animate(canvas: HTMLCanvasElement) {
 }
 
 pub view SideView() {
+  live is_one_out = game.phase == :aiming and game.is_second_helping
+  live inside = game.eaten.contents.size - (if @is_one_out { 1 } else { 0 })
+
   <canvas
     class="side-view"
     role="img"
-    aria-label="The fish from the side, with {game.eaten.contents.size.with_noun("meal", "meals")} in its belly"
+    aria-label="The fish from the side, with {@inside.with_noun("meal", "meals")} in its belly"
     on.mount={await animate(element)}
   ></canvas>
 }

@@ -1,5 +1,7 @@
 import test_tabs { wait }
-import ./helpers { fit_crate, open_game, press_times, turn_crate_end_on, verdict }
+import ./helpers {
+  feed, fit_crate, open_after, open_game, press_times, serve_crate, turn_crate_end_on, verdict,
+}
 
 type Listener {}
 
@@ -36,6 +38,16 @@ test "each meal that comes back fitting has its chime" {
   expect pitches_heard() == [880.0, 880.0]
   tab.click("Serve Tea crate")
   expect pitches_heard() == [880.0, 880.0, 880.0]
+}
+
+test "a second helping chimes as it fits, and has the usual gulp" {
+  set_time_limit(120s)
+  tab = open_after([:tea_crate])
+  tab.click(serve_crate)
+  tab.press("w")
+  expect pitches_heard() == [880.0]
+  feed(tab)
+  expect pitches_heard() == [880.0, 340.0, 90.0, 520.0]
 }
 
 test "nothing is heard with the sound off" {

@@ -56,12 +56,15 @@ fn draw(pen: Pen, pixel: F64, seconds: F64) {
       flags = game.flagged.map(corner => game.held.project(corner).vector())
       ghost = if game.has_hint { some(ghosts[Int(game.meal)][..]) } else { none }
       marks.draw_against_lips(pen, facets, ghost, flags, pixel)
+      if game.can_feed { marks.draw_gap(pen, closest_corner(), pixel) }
     }
     :gulping => draw_receding(pen, facets, pixel)
-    :reporting => marks.draw_trace(pen, facets, game.held.project(game.narrowest_gap.corner).vector(), pixel)
+    :reporting => marks.draw_trace(pen, facets, closest_corner(), pixel)
     :full => return
   }
 }
+
+fn closest_corner() -> Vec2 { game.held.project(game.narrowest_gap.corner).vector() }
 
 fn facets_in(meal: Meal, held: Pose) -> List<Facet> {
   facets_of(meal.solid(), held.turn.rotation(), held.offset())
@@ -69,7 +72,7 @@ fn facets_in(meal: Meal, held: Pose) -> List<Facet> {
 
 fn expression(seconds: F64) -> Expression {
   grin = ease(game.gulp, 0.5, 0.58) - ease(game.gulp, 0.88, 1.0)
-  on_its_way = if game.phase == :gulping { ease(game.gulp, 0.85, 0.45) } else { 0.0 }
+  on_its_way = if game.is_out_of_belly { ease(game.gulp, 0.85, 0.45) } else { 0.0 }
   Expression {
     seconds,
     looking_at: game.held.offset(),

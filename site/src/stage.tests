@@ -1,10 +1,13 @@
 import test_tabs { BoundingBox, BrowserTab, TestColor, css, wait }
 import ./helpers {
-  color_at, fit_crate, flag_red, is_wood, open_game, press_times, stage, turn_crate_end_on, verdict,
+  color_at, fit_crate, flag_red, is_wood, open_game, open_with_crate_eaten, press_times, stage,
+  turn_crate_end_on, verdict,
 }
 import ./plain_geometry { Side, beyond, hull_of, mouth, place_of }
 
 with test_tabs
+
+const gap_yellow = TestColor { r: 255, g: 224, b: 102, a: 255 }
 
 test "a flag is drawn on the corner that sticks out, and on no other" {
   tab = open_game()
@@ -26,7 +29,23 @@ test "a swallowed meal leaves the mouth, and its narrowest gap is marked" {
   expect color_at(tab, 0.0, 0.0).r < 40
 
   // This is halfway between the corner at (20.8, 28.8) and the lip.
-  expect color_at(tab, 20.9, 29.05) == TestColor { r: 255, g: 224, b: 102, a: 255 }
+  expect color_at(tab, 20.9, 29.05) == gap_yellow
+}
+
+test "a second helping's narrowest gap is marked while it fits, and the mark follows it" {
+  set_time_limit(120s)
+  tab = open_with_crate_eaten()
+  tab.click("Try again")
+  wait(1s)
+  expect color_at(tab, 20.9, 29.05) == gap_yellow and is_wood(color_at(tab, 0.0, 0.0))
+
+  // This takes the corner to (18.8, 28.8), which is 1.3 mm from the lip.
+  tab.press("a")
+  wait(1s)
+  expect color_at(tab, 19.05, 29.4) == gap_yellow and color_at(tab, 20.9, 29.05) != gap_yellow
+  tab.press("w")
+  wait(1s)
+  expect color_at(tab, 18.8, 30.8) == flag_red
 }
 
 test "the outline that's drawn is the one that's judged" {

@@ -73,7 +73,11 @@ pub fn draw_trace(pen: Pen, meal: [Facet], corner: Vec2, pixel: F64) {
   silhouette(pen, meal)
   stroke(pen, fit_color, 2.0 * pixel)
   fill(pen, "#10221f")
+  draw_gap(pen, corner, pixel)
+}
 
+// A ring around the gap between this corner and the nearest lip.
+pub fn draw_gap(pen: Pen, corner: Vec2, pixel: F64) {
   on_lip = mouth.nearest_on_lips(corner)
   line(pen, corner, on_lip)
   stroke(pen, guide_color, 3.0 * pixel)

@@ -30,11 +30,14 @@ pub fn place(meal: Meal, held: Pose, berth: Int, gulp: F64) -> Placed {
   sliding = vec2(clear_of_lips * (2.0 * ease(gulp, 0.0, 0.52) - 1.0), held.offset().y)
   clear_of_jaw = meal.solid().reach + behind_jaw + 1.0
   resting = berths[berth].max(vec2(clear_of_jaw, berths[berth].y))
-  sunk = ease(gulp, 0.52, 0.9)
+  sunk = sunk_by(gulp)
   tilt = Rotation.from_rotation_vector(vec3(0.6, 0.3, 0.2 * F64(berth * 2 + 1).sin()) * sunk)
   side_on = Rotation.from_rotation_vector(vec3(0.0, -pi / 2.0, 0.0)).times(held.turn.rotation())
   Placed { meal, rotation: tilt.times(side_on), center: sliding.mix(resting, sunk) }
 }
+
+// How far a meal has sunk to its berth, from 0 to 1.
+pub fn sunk_by(gulp: F64) -> F64 { ease(gulp, 0.52, 0.9) }
 
 const empty_stomach = points_of([(44, -30), (60, 20), (160, 24), (100, -14)])
 const skin_slack = 15.0
