@@ -71,7 +71,7 @@ h1 em { color: var(--glow); font-size: 1.3em; font-weight: 700 }
   display: grid;
   grid-template:
     "title title" auto
-    "span picture" auto
+    "measures picture" auto
     "advice picture" 1fr
     / minmax(0, 1fr) var(--picture);
   column-gap: 0.6rem;
@@ -80,7 +80,7 @@ h1 em { color: var(--glow); font-size: 1.3em; font-weight: 700 }
 }
 
 .tank h2 { grid-area: title; margin: 0; font-size: 1.9rem }
-.measures { grid-area: span; display: flex; flex-wrap: wrap; column-gap: 0.6rem; margin: 0 }
+.measures { grid-area: measures; display: flex; flex-wrap: wrap; column-gap: 0.6rem; margin: 0 }
 .par { color: var(--glow) }
 
 /* Room is kept for the hint's picture, so that it can't push the stage down. */
@@ -113,14 +113,14 @@ h1 em { color: var(--glow); font-size: 1.3em; font-weight: 700 }
 
 #stage.held { cursor: grabbing }
 
-/* This keeps room for its button. */
+/* This keeps room for its buttons. */
 .outcome {
   grid-area: outcome;
   display: flex;
   flex-wrap: wrap;
   align-items: center;
   justify-content: center;
-  gap: 0 1.25rem;
+  gap: 0.3rem 1.25rem;
   min-height: 3.5rem;
   padding: 0.25rem 0.5rem;
 }
@@ -136,6 +136,11 @@ h1 em { color: var(--glow); font-size: 1.3em; font-weight: 700 }
 
 .outcome [role="status"] { font-variant-numeric: tabular-nums; text-align: center }
 .verdict { margin: 0; padding-block: 0.4rem; color: var(--fits); font-size: 1rem }
+
+/* The verdict changes with every move, and mustn't shift Feed or the stage as it does. */
+.helping { flex-wrap: nowrap }
+.helping [role="status"] { flex: 0 1 22rem }
+.helping .verdict { padding: 0; line-height: 1.25 }
 
 .verdict.stuck { color: #ffb3c0 }
 
@@ -198,7 +203,7 @@ h1 em { color: var(--glow); font-size: 1.3em; font-weight: 700 }
 .meals button.eaten { border-style: dashed; background: none }
 .meals button:enabled:hover { background: #14264e }
 .meals button[aria-pressed="true"] { border-color: var(--glow); background: #14264e }
-.eaten .thumbnail { filter: grayscale(0.6); opacity: 0.45 }
+.eaten .thumbnail { filter: grayscale(0.6); opacity: 0.6 }
 .meals .stars { font-size: 0.75rem }
 .thumbnail { flex: none; width: 2.75rem; height: 2.4rem }
 
@@ -224,6 +229,7 @@ aside > header {
 aside h2 { margin: 0; font-size: 1.3rem }
 aside > p { margin: 0; padding: 0 1rem 1rem }
 .tally { margin: 0; color: var(--glow) }
+.tally span { white-space: nowrap }
 
 .swallowed { margin: 0; padding: 0 1rem 0.5rem; overflow-y: auto; list-style: none }
 
@@ -251,6 +257,7 @@ aside > button { flex: none; margin: auto 1rem 0.6rem }
   background: var(--water);
 }
 
+.ending + .meals { padding-top: 0.4rem }
 .ending hgroup { padding: 0.6rem 1.25rem 0 }
 .ending .side-view { height: 100%; background: none }
 
@@ -294,7 +301,7 @@ dialog { border: var(--hairline); background: #0a1530 }
     --picture: 5.5rem;
     grid-template:
       "title picture" auto
-      "span picture" auto
+      "measures picture" auto
       "advice picture" 1fr
       / minmax(0, 1fr) var(--picture);
     padding: 0.35rem 0.75rem 0.35rem 1rem;
@@ -306,7 +313,8 @@ dialog { border: var(--hairline); background: #0a1530 }
   .advice { margin-top: 0; font-size: 0.9rem }
 
   #stage { height: clamp(14rem, 100svh - 20rem, 110vw) }
-  .outcome { min-height: 0 }
+  .outcome { column-gap: 0.5rem; min-height: 0 }
+  .helping button { padding-inline: 0.8rem }
   .verdict { font-size: 0.9rem }
   .verdict.reporting { font-size: 1.1rem }
 
@@ -317,6 +325,7 @@ dialog { border: var(--hairline); background: #0a1530 }
   aside { border-left: none }
   .side-view { height: min(62vw, 20rem) }
   .ending { display: block }
+  .ending dl { display: grid; grid-template-columns: 1fr 1fr }
   .ending .side-view { height: min(90vw, 60svh) }
 }
 
@@ -343,11 +352,22 @@ dialog { border: var(--hairline); background: #0a1530 }
   main > header { gap: 0; padding: 0 0.25rem 0 1rem }
   h1 { font-size: 1.05rem }
   .feeding:has(.gulping, .reporting) .advice { display: none }
+  .feeding:has(.reporting) .words::before { content: none }
   #stage { height: calc(100svh - 3.4rem) }
-  .outcome { gap: 0 0.75rem; padding-block: 0 0.35rem }
+  .outcome { padding-block: 0 0.35rem }
   .outcome button { min-height: 2.4rem }
   .controls { gap: 0.1rem; padding-block: 0.25rem }
   .controls button { min-height: 2.2rem }
   .meals { grid-template-columns: repeat(12, minmax(0, 1fr)); padding-block: 0.3rem }
   .meals button { padding: 0.1rem 0 }
+
+  /* The ending's figures are beside its picture, which leaves room for the menu. */
+  .ending {
+    display: grid;
+    grid-template: "picture words" auto "picture figures" 1fr / minmax(0, 1fr) 22rem;
+    height: calc(100svh - 6.4rem);
+  }
+
+  .ending .side-view { grid-area: picture; height: 100% }
+  .ending dl { align-content: space-evenly; padding-block: 0 }
 }

@@ -17,7 +17,7 @@ pub view BellyPanel() {
       <h2>"In the belly"</h2>
       <p class="tally">
         "{@contents.size} of {Meal.all.size} meals · {game.eaten.liters().to_fixed(2)} liters"
-        " · {wording.total_stars(game.eaten)}"
+        " · " <span>{wording.total_stars(game.eaten)}</span>
       </p>
     </header>
     if @contents.is_empty() {

@@ -24,7 +24,7 @@ pub view Ending() {
   <section class="tank ending" aria-label="The end">
     <hgroup>
       <h2>"Full."</h2>
-      <p class="advice">"For now."</p>
+      <p class="advice">"For now. Pick a meal for a second helping."</p>
     </hgroup>
     <SideView/>
     <dl>

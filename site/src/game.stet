@@ -51,12 +51,14 @@ pub live narrowest_gap = fit.narrowest_gap(@meal.solid().corners, @held)
 pub live clearance = score.clearance(@meal, @held)
 pub live is_fitting = @phase == :aiming and @meal.fits(@held)
 
+pub live is_holding_second = @phase == :aiming and @is_second_helping
+
 // A first serving goes down by itself, and a second helping only when it's fed.
 pub live can_swallow = @is_fitting and not @is_second_helping
 pub live can_feed = @is_fitting and @is_second_helping
 
 // Whether the meal on show is listed in the belly, but isn't at rest there.
-pub live is_out_of_belly = @phase == :gulping or (@phase == :aiming and @is_second_helping)
+pub live is_out_of_belly = @phase == :gulping or @is_holding_second
 
 // How the belly lists the meal on show.
 live entry = @eaten.contents.first_where(item => item.meal == @meal)

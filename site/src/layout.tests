@@ -2,8 +2,8 @@
 // whatever keeps off the stage keeps off them, in any pose.
 import test_tabs { BoundingBox, BrowserTab, css, open_blank_tab, role, wait }
 import ./helpers {
-  bad_save, color_at, first_verdict, fit_crate, flag_red, hint_picture, open_game, pixel_of, stage,
-  verdict,
+  bad_save, color_at, feed, finish_gulp, first_verdict, fit_crate, flag_red, hint_picture,
+  open_game, pixel_of, press_keys, save_after, serve_crate, stage, verdict,
 }
 import ./plain_geometry { place_of }
 import ./rules/meals { Meal }
@@ -29,7 +29,7 @@ fn expect_stage_uncovered(tab: BrowserTab) {
 }
 
 test "nothing covers any of the stage, in any window" {
-  set_time_limit(120s)
+  set_time_limit(180s)
   tab = open_game()
   tab.set_frame_rate(2)
   expect_stage_uncovered(tab)
@@ -40,6 +40,12 @@ test "nothing covers any of the stage, in any window" {
   fit_crate(tab)
   wait(5s)
   expect tab.is_visible("Next meal")
+  expect_stage_uncovered(tab)
+  tab.click("Try again")
+  tab.click("Hint")
+  expect_stage_uncovered(tab)
+  feed(tab)
+  expect tab.is_visible("Your best is 0.5 mm")
   expect_stage_uncovered(tab)
 }
 
@@ -169,5 +175,71 @@ test "the hint's picture is in sight with the stage, in any window" {
   for (width, height) in windows {
     tab.resize(width, height)
     expect out_of_sight(tab, [stage, hint_picture], width, height) == []
+  }
+}
+
+const for_helping = for_play[..] + ["Feed", "Done"]
+
+const for_report: List<Text> = [
+  stage,
+  css(".verdict"),
+  css(".standing"),
+  "Try again",
+  css(".choices .primary"),
+]
+
+test "a second helping is played on a sideways phone without scrolling" {
+  set_time_limit(120s)
+  tab = open_on_either_screen()
+  (width, height) = each((800, 390), (667, 375))
+  tab.resize(width, height)
+  fit_crate(tab)
+  finish_gulp()
+  expect out_of_sight(tab, for_report + [css(".meals")], width, height) == []
+  tab.click("Try again")
+  tab.press("up")
+  expect verdict(tab) == "It fits, with 2.8 mm to spare"
+  expect out_of_sight(tab, for_helping + [css(".meals")], width, height) == []
+  expect pixel_of(tab, 52.0, 0.0).0 - pixel_of(tab, -52.0, 0.0).0 >= 140.0
+  feed(tab)
+  expect out_of_sight(tab, for_report, width, height) == []
+
+  // The report is longer when it isn't of a new best, and a notice takes some of its room.
+  tab.click("Try again")
+  feed(tab)
+  tab.store(:unsent, "belly", bad_save)
+  expect out_of_sight(tab, for_report + [role(:alert)], width, height) == []
+  tab.click("Try again")
+  expect out_of_sight(tab, for_helping + [role(:alert)], width, height) == []
+}
+
+test "a sideways phone has the ending and its menu in sight, and every meal's second helping" {
+  set_time_limit(180s)
+  tab = open_on_either_screen()
+  tab.store(:unsent, "belly", save_after(Meal.all))
+  for (width, height) in [(667, 375), (800, 390)] {
+    tab.resize(width, height)
+    expect out_of_sight(tab, [css(".ending dl"), css(".meals")], width, height) == []
+    for meal in Meal.all {
+      tab.click("Serve {meal.title} again, three stars")
+      expect out_of_sight(tab, for_helping, width, height) == []
+    }
+
+    tab.click("Done")
+  }
+}
+
+test "a second helping's verdict moves neither the stage nor Feed, in any window" {
+  set_time_limit(120s)
+  tab = open_on_either_screen()
+  tab.store(:unsent, "belly", save_after([:tea_crate]))
+  tab.click(serve_crate)
+  for (width, height) in windows {
+    tab.resize(width, height)
+    before = (tab.bounding_box(stage), tab.bounding_box("Feed"))
+    press_keys(tab, "s s s s s s")
+    expect verdict(tab).starts_with("4 corners stick out")
+    expect (tab.bounding_box(stage), tab.bounding_box("Feed")) == before
+    press_keys(tab, "w w w w w w")
   }
 }

@@ -46,8 +46,7 @@ fn animate(canvas: HTMLCanvasElement) {
 }
 
 pub view SideView() {
-  live is_one_out = game.phase == :aiming and game.is_second_helping
-  live inside = game.eaten.contents.size - (if @is_one_out { 1 } else { 0 })
+  live inside = game.eaten.contents.size - (if game.is_holding_second { 1 } else { 0 })
 
   <canvas
     class="side-view"

@@ -17,7 +17,7 @@ live message = match game.phase {
 }
 
 pub view Verdict() {
-  <div class="outcome">
+  <div class="outcome" class.helping={game.is_holding_second}>
     <div role="status" aria-busy={hand.is_holding and not game.can_swallow}>
       <p
         class="verdict {game.phase.name}"
@@ -34,7 +34,7 @@ pub view Verdict() {
           if game.eaten.contents.size == Meal.all.size { "Admire the fish" } else { "Next meal" }
         </button>
       </div>
-    } else if game.phase == :aiming and game.is_second_helping {
+    } else if game.is_holding_second {
       <div class="choices">
         <button class="primary" disabled={not game.can_feed} aria-keyshortcuts="F" on.click={game.feed()}>
           "Feed"
