@@ -37,7 +37,13 @@ claim never uses Belly.swallow except [game.offer]
 claim never uses Belly.swallow_again except [game.offer_again, Belly.recover]
 
 // Nothing else is saved, so no other handler can drop or change an entry or a best.
-claim never uses Storage.set except [game.offer, game.offer_again, game.recover_meals, game.empty_belly, sound.toggle]
+claim never uses Storage.set except [
+  game.offer,
+  game.offer_again,
+  game.recover_meals,
+  game.empty_belly,
+  sound.toggle,
+]
 
 // The fish waits for a meal to be let go and to come to rest, so it never snatches one mid-move.
 task swallow_what_fits {

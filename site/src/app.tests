@@ -30,6 +30,14 @@ test "the help lists the keys, and they leave the meal alone while it's open" {
   expect tab.count(css("dialog")) == 0 and verdict(tab) == first_verdict
 }
 
+test "the help explains bests, stars and second helpings" {
+  tab = open_game()
+  tab.click("How to play")
+  for words in ["two from half of the meal's par", "press Try again", "Feed a second helping"] {
+    expect tab.has_text(css("dialog"), words)
+  }
+}
+
 test "the sound stays off after a reload" {
   tab = open_game()
   expect tab.attribute("Sound", "aria-pressed") == "true"

@@ -201,8 +201,8 @@ pub fn empty_belly() {
   serve(:tea_crate)
 }
 
-// Starting over, in this tab or another, puts every meal back to its first pose. Otherwise a pose is
-// kept until its meal goes down or leaves the belly, though no gulp interrupts a second helping.
+// Starting over, in this tab or another, puts every meal back to its first pose. Otherwise a pose
+// is kept until its meal goes down or leaves the belly, though no gulp interrupts a second helping.
 fn note_changes_since(earlier: Belly) {
   if @eaten.was_started_over_since(earlier) { @on_show.forget_poses() }
   for other in Meal.all {

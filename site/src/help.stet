@@ -27,6 +27,20 @@ pub view Help() {
         <li><b>"Spin"</b>" it with the wheel, or pick Spin and drag around it."</li>
         <li><b>"Nudge"</b>" it with Shift or two fingers, or pick Nudge and drag."</li>
       </ul>
+      <p>
+        "A meal's "
+        <b>"best"</b>
+        " is the most clearance with which you've fed it by hand, so Show "
+        "me sets none. A best earns one star, two from half of the meal's " <b>"par"</b> ", and "
+        "three from four fifths. Par is the clearance of the hint's pose, and a best may beat it. Bests "
+        "are saved with the belly, and shared by your tabs, until you start over."
+      </p>
+      <p>
+        "For a " <b>"second helping"</b> ", press Try again or pick an eaten meal from the menu. "
+        "It won't go down by itself, so widen the gap that's ringed, and press Feed. Reset goes "
+        "back to your best, and Done leaves without feeding. The belly's list keeps each meal as "
+        "it first went down."
+      </p>
       <keys.KeyList/>
       <footer><button class="primary" on.click={@is_open = false}>"Got it"</button></footer>
     </dialog.Dialog>

@@ -36,7 +36,12 @@ pub view Verdict() {
       </div>
     } else if game.is_holding_second {
       <div class="choices">
-        <button class="primary" disabled={not game.can_feed} aria-keyshortcuts="F" on.click={game.feed()}>
+        <button
+          class="primary"
+          disabled={not game.can_feed}
+          aria-keyshortcuts="F"
+          on.click={game.feed()}
+        >
           "Feed"
         </button>
         <button on.click={game.serve(game.meal)}>"Done"</button>

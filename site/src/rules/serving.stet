@@ -60,7 +60,9 @@ pub fn Serving.serve_again(edit self, meal: Meal, eaten: Belly) {
 
   // It comes as it was last held, or else as it was for its best, or else as it first arrived.
   claim @held == ((old @moved).get(meal) else eaten.best_pose(meal) else meal.first_pose())
-  claim every other: Meal { other == meal or @own_pose(other) == (old self).own_pose(other) }
+  claim every other: Meal {
+    other == meal or @own_pose(other) == (old self).own_pose(other)
+  }
 
   @held = @moved.get_or_insert(meal, eaten.starting_pose(meal))
   @meal = meal
@@ -95,7 +97,9 @@ pub fn Serving.forget_poses(edit self) {
 // Does the same for one meal.
 pub fn Serving.forget_pose(edit self, meal: Meal) {
   claim @meal == old @meal and @own_pose(meal) == meal.first_pose()
-  claim every other: Meal { other == meal or @own_pose(other) == (old self).own_pose(other) }
+  claim every other: Meal {
+    other == meal or @own_pose(other) == (old self).own_pose(other)
+  }
 
   _ = @moved.swap_remove(meal)
   if meal != @meal { return }
