@@ -283,6 +283,7 @@ aside > button { flex: none; margin: auto 1rem 0.6rem }
 dialog { border: var(--hairline); background: #0a1530 }
 .help { width: min(38rem, 100vw - 2rem); max-width: none }
 .help h2 { outline: none }
+.help .shortcuts { display: block; columns: 15rem; column-gap: 2rem }
 .help b { color: var(--glow) }
 
 /* On a narrow or a short screen, things are smaller and in one column. */
