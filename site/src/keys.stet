@@ -34,8 +34,10 @@ const all_commands = commands(:coarse) + commands(:fine)
 
 var listener = shortcuts.Listener()
 
+fn command_for(event: KeyEvent) -> (Move, Stride)? { @listener.press(event, all_commands) }
+
 pub fn press(event: KeyEvent) {
-  (move, stride) = @listener.press(event, all_commands) else return
+  (move, stride) = command_for(event) else return
   (angle, distance) = (stride.degrees.to_radians(), stride.millimeters)
   match move {
     :tumble_left => game.turn(vec3(0.0, -angle, 0.0))

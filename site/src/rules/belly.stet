@@ -47,7 +47,13 @@ pub type Belly {
   claim every meal, held in @later_bests {
     meal.fits(held) and any item in @contents { item.meal == meal }
   }
-  // No method takes a best away or makes it smaller, and a tie keeps the earlier pose.
+  // No method takes a best away or makes it smaller.
+  claim every method {
+    every meal: Meal {
+      if (old self).best(meal) is some(was) { @best(meal) is some(now) and now >= was }
+    }
+  }
+  // A tie keeps the earlier pose.
   claim every method {
     every meal: Meal {
       @best_pose(meal) == (old self).best_pose(meal) or @has_better(meal, old self)
@@ -84,6 +90,8 @@ fn Belly.is_beaten_by(self, meal: Meal, held: Pose) -> Bool {
 }
 
 fn Belly.has_better(self, meal: Meal, other: Belly) -> Bool {
+  claim result == (@best(meal) is some(room) and room > (other.best(meal) else -1))
+
   @best_pose(meal) is some(held) and other.is_beaten_by(meal, held)
 }
 
@@ -142,9 +150,10 @@ pub fn Belly.recover(edit self, earlier: Belly) {
   // Nothing is listed that wasn't swallowed.
   claim every item in @contents { (old @contents).has(item) or earlier.contents.has(item) }
 
-  // Each best is the larger of the two bellies'.
+  // No best is made up, and none is smaller than the earlier belly's.
   claim every meal: Meal {
-    @best_pose(meal) == (old self).best_pose(meal) or @best_pose(meal) == earlier.best_pose(meal)
+    @best_pose(meal) == (old self).best_pose(meal)
+      or earlier.was_fed_by_hand(meal, @best_pose(meal))
   }
 
   claim if @feast_id == earlier.feast_id {
@@ -152,10 +161,30 @@ pub fn Belly.recover(edit self, earlier: Belly) {
   }
 
   if @feast_id != earlier.feast_id { return }
-  for item in earlier.contents {
+  for at, item in earlier.contents {
+    invariant @feast_id == old @feast_id
+    invariant @contents.size >= old @contents.size
+      and @contents[..old @contents.size] == old @contents
+    invariant every listed in @contents {
+      (old @contents).has(listed) or earlier.contents.has(listed)
+    }
+
+    invariant every done in earlier.contents[..at] {
+      @has(done.meal) and not earlier.has_better(done.meal, self)
+    }
+
+    invariant every meal: Meal {
+      @best_pose(meal) == (old self).best_pose(meal)
+        or (@has_better(meal, old self) and earlier.was_fed_by_hand(meal, @best_pose(meal)))
+    }
+
     if not @has(item.meal) { @contents.push(item) }
     if earlier.best_pose(item.meal) is some(held) { _ = @swallow_again(item.meal, held) }
   }
+}
+
+spec fn Belly.was_fed_by_hand(self, meal: Meal, held: Pose?) -> Bool {
+  held is some(pose) and (@best_pose(meal) == pose or @contents.has(Swallowed { meal, pose }))
 }
 
 pub fn Belly.has_losses_since(self, earlier: Belly) -> Bool {

@@ -90,8 +90,8 @@ pub fn Serving.forget_poses(edit self) {
   claim not @is_second_helping and every meal: Meal { @own_pose(meal) == meal.first_pose() }
   claim @meal == old @meal and @phase == (if old @phase == :showing { :aiming } else { old @phase })
 
-  @moved = Map()
   @forget_pose(@meal)
+  @moved = Map()
 }
 
 // Does the same for one meal.
