@@ -18,6 +18,7 @@ It's written in Stet, whose pages are experimental. It has been tried only in Ch
 | Tumble | Drag | Arrows |
 | Spin | Turn the wheel, or pick Spin and drag around the meal | Q, E |
 | Nudge | Drag with Shift or two fingers, or pick Nudge and drag | W, A, S, D |
+| Feed a second helping | Press Feed | F |
 
 Shift makes a key's step a tenth as large. A red dot marks each corner that sticks out, including
 any at the back, and nothing but a dialog or a tooltip ever lies over one. **Hint** gives a clue,
@@ -59,9 +60,9 @@ Another tab's feeding doesn't interrupt a second helping. Start over, in any tab
 and a second helping that's being turned becomes a first serving, in its first pose. In an earlier
 version's save, each entry that isn't marked as shown is that meal's best.
 
-A save can't be read if it has a best that doesn't fit, or a best for an uneaten meal.
-If the saved belly can't be read, the game goes on without it. A notice says so until it's
-dismissed, or a readable save takes the bad one's place. Dismissing it doesn't outlast a reload.
+If the saved belly can't be read, as when it has a best that doesn't fit or a best for an uneaten
+meal, the game goes on without it. A notice says so until it's dismissed, or a readable save takes
+the bad one's place. Dismissing it doesn't outlast a reload.
 
 ### The layout
 
@@ -70,19 +71,27 @@ a narrow screen. A phone that's held sideways has the verdict and the buttons be
 
 ### Choices and limits
 
-The brief left these open:
-- A meal that fits goes down once it has been let go and has rested for half a second.
+The brief and its tickets left these open:
+- A first serving that fits goes down once it has been let go and has rested for half a second.
 - A corner that's exactly on a lip is inside. The teeth fold away, and don't count.
 - The clearance is the least distance from the outline to a lip, to the nearest tenth of a
   millimeter.
-- If another tab eats the meal on show, or saves its own pose for it, this tab serves the next one.
+- If another tab eats a meal during its first serving here, or saves its own entry for it, this tab
+  serves the next one. If both gulps were by hand, the larger is still the best.
+- When a meal first goes down in another tab, or gets a new best there, this tab forgets how it was
+  left, unless it's on show as a second helping. A gulp that sets no best isn't heard of elsewhere.
+- A report changes from "New best" to "Your best is…" if another tab beats it.
 - If another tab starts over, a meal that's being turned here stays on show, in its first pose, and
   Show me is called off. Clearing the site's data empties the belly, but leaves the uneaten meals'
-  poses alone.
+  poses alone. A second helping then becomes a first serving.
 
-It has two limits:
+It has these limits:
 - When a save fails, there's a notice and no more. If another tab then saves, this one plays on by
-  itself and saves nothing further, so a reload loses its unsaved meals.
+  itself and saves nothing further, so a reload loses its unsaved meals and bests.
+- If two tabs save at the same moment, the one whose meal or best was saved over puts it back. It
+  has to be open for a moment longer to do that.
+- Bests go with the belly, if the site's data is cleared or the save can't be read. An earlier
+  version of the page that saves, with no tab of this one open, keeps only the first gulps.
 - A Start over within a few milliseconds of another tab's gulp may need repeating.
 
 ## The rules, and what's proved
@@ -91,7 +100,8 @@ Poses and corners are whole numbers, and a corner's head-on position is an exact
 rounding decides whether a meal fits. These are proved, for calls that return:
 
 - **A meal goes down only if its whole outline is inside the mouth.**
-  - The belly takes a meal exactly when all its corners are inside and it hasn't been eaten.
+  - The belly takes a meal exactly when all its corners are inside and it hasn't been eaten, and a
+    second helping exactly when they're inside and it has.
   - The fit is judged from a solid's list of corners, but the outline is drawn from its blocks'
     faces. "Its whole outline" rests on these having the same corners, and they do, as far as the
     list of facets that's handed over to be painted.
@@ -103,18 +113,31 @@ rounding decides whether a meal fits. These are proved, for calls that return:
 - **Every meal has a stored pose that fits,** by the same test that the belly uses.
 - **Each swallowed meal is added to the belly's list exactly once.**
   - Swallowing adds it to the end, a refusal changes nothing, and no belly lists a meal twice.
-  - None of the belly's methods drops, changes or reorders an entry.
+  - None of the belly's methods drops, changes or reorders an entry. A second helping adds none.
   - Recovering puts back every meal that an earlier belly of the same game had, and adds no other.
-  - The page saves only by four one-line functions, which offer the belly a meal, recover its meals,
-    empty it, and switch the sound. It calls the one that empties it only after a yes.
+  - The page saves only by five short functions, which offer the belly a meal, offer it a second
+    helping, recover what it has lost, empty it, and switch the sound. It calls the one that empties
+    it only after a yes.
+- **None of the belly's methods makes a best smaller,** and a tie keeps the earlier pose.
+  - A first gulp by hand is its meal's best, and a shown one sets none. A second helping that the
+    belly takes is the new best just when it's larger, and changes no other meal's.
+  - Recovering leaves each best at least as large as an earlier belly of the same game had it.
+- **Every best is the clearance of a pose that fits, and that the player fed by hand.**
+  - A second helping is offered only while it's on show, in the pose that's kept for it, and Show me
+    can't run during one. Recovering brings back only poses that the earlier belly had as the
+    player's. A save that's edited by hand can claim any pose that fits.
+- A best earns one star, two from half of par, and three from four fifths. The clearance that's named
+  for the next star earns it, and a tenth less doesn't. Adding up the stars is only tested.
 - **Moving one meal by hand never changes another's pose.** Reset is such a move.
 - **Switching meals never lets a pose that Show me found be listed as the player's own.**
-  - A meal comes back in the pose that's kept for it. Only a move by hand sets that, and none is
-    taken during Show me. Its own gulp, or forgetting all the poses, puts it back to the first.
+  - A meal comes back in the pose that's kept for it. A move by hand sets that, and none is taken
+    during Show me. A second helping that has none is given its best's, or else its first. Otherwise
+    it's only ever put back to the first, by the meal's own gulp or by being forgotten.
   - The belly is never offered a pose as the player's own unless it's the one kept for that meal.
 - A swallowed meal's clearance is the smallest of the gaps between any of its corners and any lip.
   A corner's smallest gap is its true distance inside the lips, rounded down to a hundredth of a
-  millimeter. The smallest of all is negative just when the meal doesn't fit.
+  millimeter. The smallest of all is negative just when the meal doesn't fit. A best and a par
+  are that smallest gap, rounded to a tenth.
 - A pose puts each corner where its quaternion and its nudge say. Turning a meal keeps each corner
   exactly as far from its middle.
 - The search for the next meal gives one that hasn't been eaten, unless they all have.
@@ -126,28 +149,32 @@ build, which is when the meals are made. And a save is tested against the belly'
 
 These are only tested:
 
-- Rounding a clearance to a tenth, which is compared with a plain model of the geometry.
+- The figure that's written for a clearance, which is compared with a plain model of the geometry.
 - That a corner is drawn, in floats, where it's judged to be, and that the facets which face the
   player cover the meal. That's tried for every meal, in generated poses.
 - All that's painted or written. Page tests read back the outline and the red dots of every meal, in
   one pose each. They also read the lips, the stretching belly, the list and each figure, and
   compare them with answers worked out separately.
 - **That every red dot on the stage can be seen.** No other element overlaps the stage, and no hint
-  moves it, in ten sizes of window. What's in sight is tried on five sideways phones.
+  moves it, in ten sizes of window. What's in sight is tried on five sideways phones, and for a
+  second helping and the ending, at 800×390 and 667×375.
 - That each meal's ghost is the outer outline of its stored pose, and that its picture is solid just
   where that pose is. The painted ghost and the picture's colors are read back for the amethyst.
 - That the controls hand the right poses to the rules that keep them. That the poses are forgotten
-  on a Start over in any tab, and not when another tab only eats a meal.
+  on a Start over in any tab, and not when another tab only eats some other meal.
+- That a second helping waits for Feed, that its narrowest gap is marked, and that the side view
+  shows it once. That a report says "New best" at the right times.
+- That the stars have words for a screen reader, though none has been tried.
 - When the notice of an unreadable save shows. It's marked as an alert, but no screen reader has
   been tried.
 - That the belly's skin goes round every meal, in generated orders and poses.
-- That each of the four functions that save changes just what it should, since the proofs don't
+- That each of the five functions that save changes just what it should, since the proofs don't
   follow a value into the browser's storage. That includes full storage, refusing a bad save, and
   carrying on from an earlier version's. The belly is in the area that outlasts a killed browser,
   though no test kills one.
 - Two tabs playing at once, and that the clearance reported is that of the pose on show. A browser
-  has no lock on its storage, so a tab puts back any meal that another has saved over. It has to be
-  open to do that.
+  has no lock on its storage, so a tab puts back any meal or best that another has saved over. That
+  it notices the loss is tested, as is that no best is carried past a Start over.
 - That a meal slides in straight, and that each stored pose has over a millimeter to spare.
 - The controls, the wait before a gulp, and that a meal which fits does go down. Show me is played
   for all twelve.
@@ -158,8 +185,8 @@ No test hears how a note sounds.
 
 ## The code
 
-- `site/src/rules/` has the mouth, the meals, the fit, the belly, the meal on show and the kept
-  poses, with no vars or views.
+- `site/src/rules/` has the mouth, the meals, the fit, the stars, the belly with its bests, the meal
+  on show and the kept poses, with no vars or views.
 - `site/src/art/` draws on a 2D canvas, in millimeters.
 - `site/src/game.stet` has the state of play, and the files beside it have the controls and views.
 - `site/src/app.stet` has the claims about every handler.
