@@ -19,6 +19,7 @@ It's written in Stet, whose pages are experimental. It has been tried only in Ch
 | Spin | Turn the wheel, or pick Spin and drag around the meal | Q, E |
 | Nudge | Drag with Shift or two fingers, or pick Nudge and drag | W, A, S, D |
 | Feed a second helping | Press Feed | F |
+| Stop Show me | Press Stop, press on the stage, or turn the wheel | Any that moves the meal |
 
 Shift makes a key's step a tenth as large. A red dot marks each corner that sticks out, including
 any at the back, and nothing but a dialog or a tooltip ever lies over one. **Hint** gives a clue,
@@ -29,6 +30,24 @@ saved in the browser until you press **Start over**.
 An uneaten meal comes back as you last held it, and goes down if it fits. One that you left during
 Show me comes back as it was just before. **Reset** puts the meal on show back to its first pose,
 and Start over, in any tab, puts back all twelve. Poses belong to the tab, so a reload forgets them.
+
+### Stopping Show me
+
+Until the gulp begins, you can take over. A press on the stage, the wheel, or a key that moves the
+meal stops Show me, and makes its usual move from where the meal has got to. The button reads
+**Stop** meanwhile, and stops it without a move. Tumble, Spin, Nudge, F, the sound button and How to
+play don't stop it, and nothing stops a gulp. Stopping never makes the meal jump, and Show me moves
+it no further unless it's pressed again, when it goes on from the pose on show.
+
+**A meal that Show me has moved counts as shown until it's back in its first pose by Reset** or Start
+over, however you turn it afterward, and even if you try another meal in between. It goes down when
+it fits, as any first serving does, but it's listed as shown and sets no best. If Show me is stopped
+before it has moved the meal, the meal is still your own.
+
+That's our choice, and a question for the owner, since the ticket on stopping doesn't say whose meal
+it is. Otherwise a late Stop, with or without a token nudge, would earn three stars for the pose that
+Show me found. The price is that a meal which is stopped early and finished by hand earns none either,
+short of Reset or a second helping.
 
 ### Bests and stars
 
@@ -47,8 +66,8 @@ by you" counts the meals that have a best.
 Pick an eaten meal from the menu, or press **Try again**, and it's served again. It never goes down
 by itself. While it fits, the verdict gives its clearance, and the stage marks the narrowest gap.
 **Feed**, or F, sends it down, and **Done** leaves it for the next uneaten meal, or the ending. Hint
-works, and Show me is off. The belly's list keeps the meal as it first went down, so the count, the
-liters and "Tightest" don't change.
+works, and Show me is off. The advice is "Make all the room you can, then press Feed." The belly's
+list keeps the meal as it first went down, so the count, the liters and "Tightest" don't change.
 
 It comes as you last held it since it last went down. Otherwise, and on Reset, it's in the pose of
 its best, or its first pose if it has none. A reload ends a second helping.
@@ -73,6 +92,8 @@ a narrow screen. A phone that's held sideways has the verdict and the buttons be
 
 The brief and its tickets left these open:
 - A first serving that fits goes down once it has been let go and has rested for half a second.
+- A drag or a held key that began before Show me stops it with its next move. The wheel with Ctrl,
+  which is the browser's zoom, and a mouse's other buttons don't stop it.
 - A corner that's exactly on a lip is inside. The teeth fold away, and don't count.
 - The clearance is the least distance from the outline to a lip, to the nearest tenth of a
   millimeter.
