@@ -37,16 +37,22 @@ table clue(meal: Meal) -> Str {
   :great_shard   => "Bring the two tips nearly into line, and point the bend at the side of the mouth."
 }
 
+live advice = if game.is_second_helping {
+  "Make all the room you can, then press Feed."
+} else {
+  introduction(game.meal)
+}
+
 // This keeps room for the words that aren't showing, so that a hint can't push the stage down.
 pub view Advice() {
   <p
     class="advice"
     class.clue={game.has_hint}
     aria-live="polite"
-    data-room-for={if game.has_hint { introduction(game.meal) } else { clue(game.meal) }}
+    data-room-for={if game.has_hint { @advice } else { clue(game.meal) }}
   >
     <span>
-      if game.has_hint { {clue(game.meal)} } else { {introduction(game.meal)} }
+      if game.has_hint { {clue(game.meal)} } else { {@advice} }
     </span>
   </p>
 }

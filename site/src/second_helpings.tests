@@ -101,6 +101,35 @@ test "a meal that was shown comes back in its first pose, and stays listed as sh
   expect entries(tab) == ["Tea crate shown 8.2 mm to spare Best 0.5 mm one star"]
 }
 
+const helping_advice = "Make all the room you can, then press Feed."
+
+test "a second helping has advice of its own, which Hint replaces with the clue" {
+  set_time_limit(120s)
+  tab = open_game()
+  tab.set_frame_rate(2)
+  tab.click("Show me")
+  wait(7s)
+  tab.click("Try again")
+  expect tab.texts(css(".advice")) == [helping_advice] and tab.is_disabled("Show me")
+  tab.click("Hint")
+  expect tab.texts(css(".advice")) == ["Length doesn't matter. Turn a small end to face you."]
+  tab.click("Done")
+  expect tab.texts(css(".advice")) == ["Close, but off-center? Nudge it sideways."]
+}
+
+test "every second helping has that advice, until Start over makes it a first serving" {
+  set_time_limit(120s)
+  tab = open_after(Meal.all)
+  tab.set_frame_rate(1)
+  for meal in Meal.all.reversed() {
+    tab.click("Serve {meal.title} again, three stars")
+    expect tab.texts(css(".advice")) == [helping_advice]
+  }
+
+  start_over(tab)
+  expect tab.has_text(css(".advice"), "Drag to tumble it")
+}
+
 test "the ending has the menu, and counts the stars and the meals that have a best" {
   set_time_limit(120s)
   tab = open_game()
