@@ -6,7 +6,7 @@ import ./rules/fit
 import ./rules/meals { Meal, stored_pose }
 import ./rules/pose { Pose, Vec2, Vec3 }
 import ./rules/score
-import ./rules/serving { Serving }
+import ./rules/serving { Kept, Serving }
 
 const showing_milliseconds = 1600.0
 const gulp_milliseconds = 2400.0
@@ -89,11 +89,13 @@ pub fn turn(radians: Vec3) { @on_show.move_by_hand(@held.turned(radians)) }
 
 pub fn nudge(millimeters: Vec2) { @on_show.move_by_hand(@held.nudged(millimeters)) }
 
-pub fn reset_pose() { @on_show.move_by_hand(@eaten.starting_pose(@meal)) }
+pub fn reset_pose() { @on_show.reset(@eaten) }
 
 pub fn toggle_hint() { @has_hint = not @has_hint }
 
 pub fn show_answer() { @on_show.begin_showing() }
+
+pub fn stop_showing() { @on_show.stop_showing() }
 
 task glide_to_stored_pose {
   run while @phase == :showing
@@ -102,6 +104,9 @@ task glide_to_stored_pose {
   start = await Window.next_frame()
   while @held != goal {
     left = 1.0 - ((await Window.next_frame()) - start) / showing_milliseconds
+
+    // With no time gone, a step would only round the pose afresh, and that would count as help.
+    if left == 1.0 { continue }
     @on_show.glide(if left > 0.0 { from.toward(goal, 1.0 - left * left) } else { goal })
   }
 
@@ -134,7 +139,8 @@ pub fn swallow() {
   // Saving may run `catch_up`, so this holds on to the meal that's offered.
   var shown = @on_show
   earlier = @last_seen
-  item = Swallowed { meal: shown.meal, pose: shown.held, was_shown: shown.phase != :aiming }
+  was_shown = shown.phase != :aiming or shown.kept(shown.meal).was_shown
+  item = Swallowed { meal: shown.meal, pose: shown.held, was_shown }
   if offer(item) {
     shown.begin_gulp()
     @on_show = shown
@@ -149,8 +155,9 @@ pub fn swallow() {
 fn offer(item: Swallowed) -> Bool {
   proved require item.meal == @on_show.meal and item.pose == @on_show.held
 
-  // No pose is listed as the player's unless it's how they last held that meal.
-  proved require item.was_shown or item.pose == @on_show.own_pose(item.meal)
+  // No pose is listed as the player's unless it's how they last held that meal, unhelped.
+  proved require item.was_shown
+    or @on_show.kept(item.meal) == Kept { pose: item.pose, was_shown: false }
   claim if result { item.meal.fits(item.pose) }
 
   @saved.change(it => it.swallow(item))
@@ -173,7 +180,7 @@ pub fn feed() {
 fn offer_again(fed: Meal, pose: Pose) -> Outcome {
   // No pose becomes a best unless it's how the player is holding a second helping.
   proved require @on_show.is_second_helping and @on_show.phase == :aiming
-  proved require fed == @on_show.meal and pose == @on_show.own_pose(fed)
+  proved require fed == @on_show.meal and @on_show.kept(fed) == Kept { pose, was_shown: false }
   claim if result != :refused { fed.fits(pose) }
 
   // This tab may not have heard yet of a Start over, which ends the second helping.

@@ -71,6 +71,7 @@ pub view HintPicture() {
 
 pub view HintButtons() {
   live is_aiming = game.phase == :aiming
+  live is_showing = game.phase == :showing
 
   <div class="hints">
     <button class="ghost" disabled={not @is_aiming} on.click={game.reset_pose()}>
@@ -86,11 +87,21 @@ pub view HintButtons() {
     </button>
     <button
       class="ghost"
-      data-tip="Feeds this one for you. The list will say so."
-      disabled={not @is_aiming or game.is_second_helping}
-      on.click={game.show_answer()}
+      data-tip={
+        if @is_showing {
+          "It will count as shown, unless you press Reset."
+        } else {
+          "Feeds this one for you. The list will say so."
+        }
+      }
+      disabled={not (@is_aiming or @is_showing) or game.is_second_helping}
+      on.click={if @is_showing { game.stop_showing() } else { game.show_answer() }}
     >
-      <Icon name={icons.wand_sparkles}/>"Show me"
+      if @is_showing {
+        <Icon name={icons.circle_stop}/>"Stop"
+      } else {
+        <Icon name={icons.wand_sparkles}/>"Show me"
+      }
     </button>
   </div>
 }

@@ -1,0 +1,160 @@
+// Stopping Show me, and whose meal it is afterward.
+import test_tabs { BrowserTab, css, wait }
+import ./helpers {
+  belly_list, entries, feed, finish_gulp, first_verdict, fit_crate, open_game, press_keys, report,
+  save_after, serve_crate, served, start_over, tally, verdict,
+}
+
+with test_tabs
+
+// By this time Show me has reached the stored pose, and the gulp hasn't begun.
+const until_it_rests = 2s
+
+const crate_as_shown = "Tea crate shown 8.2 mm to spare no stars yet"
+const crate_by_hand = "Tea crate 0.5 mm to spare Best 0.5 mm one star"
+
+fn open_showing_for(time: Duration) -> BrowserTab {
+  tab = open_game()
+  tab.click("Show me")
+  wait(time)
+  tab
+}
+
+// Nothing that follows needs many frames.
+fn open_stopped_after(time: Duration) -> BrowserTab {
+  tab = open_showing_for(time)
+  tab.click("Stop")
+  tab.set_frame_rate(2)
+  tab
+}
+
+// How far the verdict says that the worst corner sticks out, in millimeters.
+fn overhang(tab: BrowserTab) -> F64 {
+  said = verdict(tab)
+  figure = said.cut_text("by ").1 else panic("nothing sticks out: {said}")
+  figure.replace(" mm", "").to_float() else panic("there's no figure: {said}")
+}
+
+test "Stop leaves the meal where it has got to, for the usual controls" {
+  set_time_limit(120s)
+  tab = open_stopped_after(500ms)
+  stopped = verdict(tab)
+  expect 15.0 < overhang(tab) < 35.0 and not tab.is_visible("Stop")
+  expect ["Reset", "Hint", "Show me"].all(label => tab.is_enabled(label))
+  wait(5s)
+  expect verdict(tab) == stopped
+  tab.press("a")
+  expect verdict(tab) != stopped
+  tab.press("d")
+  expect verdict(tab) == stopped
+  tab.click("Reset")
+  expect verdict(tab) == first_verdict and belly_list(tab).is_empty()
+}
+
+test "Show me goes on from where it was stopped, and the meal is listed once, as shown" {
+  set_time_limit(120s)
+  tab = open_stopped_after(500ms)
+  tab.set_frame_rate(10)
+  wait(500ms)
+  halfway = overhang(tab)
+
+  // From its first pose, the crate would still be farther out than it was left.
+  tab.click("Show me")
+  wait(300ms)
+  tab.click("Stop")
+  expect 0.0 < overhang(tab) < halfway
+  tab.set_frame_rate(2)
+  tab.click("Show me")
+  wait(7s)
+  expect report(tab) == ["Narrowest clearance: 8.2 mm", "No stars yet"]
+  expect entries(tab) == [crate_as_shown]
+}
+
+test "the button keeps the focus, so Enter starts Show me and stops it" {
+  tab = open_game()
+  tab.press_in("Show me", "enter")
+  wait(500ms)
+  expect tab.is_focused("Stop")
+  tab.press("enter")
+  expect tab.is_focused("Show me") and 15.0 < overhang(tab) < 35.0
+}
+
+test "a pose that Show me found earns nothing, whatever is done between Stop and the gulp" {
+  set_time_limit(120s)
+  tab = open_stopped_after(until_it_rests)
+  expect verdict(tab) == "It fits!"
+  match each("nothing", "a nudge", "out and back", "another meal", "Show me", "cleared data") {
+    "nothing" => {}
+    "a nudge" => press_keys(tab, "a d")
+    "out and back" => press_keys(tab, "w w w w w w s s s s s s")
+    "another meal" => {
+      tab.click("Serve Sofa")
+      tab.click("Reset")
+      tab.click(serve_crate)
+    }
+    "Show me" => {
+      tab.click("Show me")
+      tab.click("Stop")
+    }
+    else => {
+      tab.store(:unsent, "belly", save_after([]))
+      tab.store(:unsent, "belly", none)
+    }
+  }
+
+  finish_gulp()
+  expect report(tab) == ["Narrowest clearance: 8.2 mm", "No stars yet"]
+  expect entries(tab) == [crate_as_shown] and tally(tab).ends_with(" 0 of 36 stars")
+}
+
+test "a meal is the player's own after Reset or Start over, or if Show me never moved it" {
+  set_time_limit(120s)
+  way = each("Reset", "Start over", "unmoved")
+  tab = open_stopped_after(if way == "unmoved" { 0s } else { 500ms })
+  if way == "Reset" { tab.click("Reset") }
+  if way == "Start over" {
+    tab.store(:unsent, "belly", save_after([:sofa]))
+    start_over(tab)
+  }
+
+  expect verdict(tab) == first_verdict
+  fit_crate(tab)
+  finish_gulp()
+  expect entries(tab) == [crate_by_hand]
+}
+
+test "a stopped meal comes back as it was left, and leaves the others the player's own" {
+  set_time_limit(120s)
+  tab = open_game()
+  tab.click("Serve Sofa")
+  tab.click("Show me")
+  wait(500ms)
+  tab.click("Stop")
+  stopped = verdict(tab)
+
+  // It's left during a later Show me, so it comes back as it was just before that.
+  tab.set_frame_rate(2)
+  tab.click("Show me")
+  wait(1500ms)
+  tab.click(serve_crate)
+  fit_crate(tab)
+  finish_gulp()
+  tab.click("Serve Sofa")
+  expect verdict(tab) == stopped and entries(tab) == [crate_by_hand]
+}
+
+test "a second helping never starts from where Show me was stopped, and earns its own best" {
+  set_time_limit(120s)
+  tab = open_stopped_after(until_it_rests)
+  if each(false, true) {
+    other = `{"contents":[{"meal":"tea_crate","pose":{"up":-531},"was_shown":true}]}`
+    tab.store(:unsent, "belly", other, is_heard: each(false, true))
+  }
+
+  finish_gulp()
+  tab.click(serve_crate)
+  expect served(tab) == "Tea crate" and verdict(tab) == first_verdict
+  fit_crate(tab)
+  feed(tab)
+  expect entries(tab) == ["Tea crate shown 8.2 mm to spare Best 0.5 mm one star"]
+}
