@@ -85,9 +85,14 @@ fn first_serving(eaten: Belly) -> Serving {
   first
 }
 
-pub fn turn(radians: Vec3) { @on_show.move_by_hand(@held.turned(radians)) }
+fn move_to(pose: Pose) {
+  stop_showing()
+  @on_show.move_by_hand(pose)
+}
 
-pub fn nudge(millimeters: Vec2) { @on_show.move_by_hand(@held.nudged(millimeters)) }
+pub fn turn(radians: Vec3) { move_to(@held.turned(radians)) }
+
+pub fn nudge(millimeters: Vec2) { move_to(@held.nudged(millimeters)) }
 
 pub fn reset_pose() { @on_show.reset(@eaten) }
 

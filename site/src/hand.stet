@@ -22,7 +22,11 @@ var pointers = gestures.Pointers.new()
 
 pub live is_holding = @pointers.count() > 0
 
-pub fn press(event: PointerEvent) { @pointers.press(event) }
+pub fn press(event: PointerEvent) {
+  game.stop_showing()
+  @pointers.press(event)
+}
+
 pub fn release(event: PointerEvent) { @pointers.cancel(event) }
 pub fn release_all() { @pointers = gestures.Pointers.new() }
 

@@ -96,11 +96,11 @@ test "the picture stays through Show me, and goes with the ghost as the meal goe
   expect verdict(tab) == "Down it goes…" and tab.count(hint_picture) == 0
 }
 
-test "Show me feeds the stored pose, whatever is pressed meanwhile, and the list says so" {
+test "Show me feeds the stored pose, even if F is pressed meanwhile, and the list says so" {
   tab = open_game()
   tab.click("Show me")
   wait(1900ms)
-  tab.press("w")
+  tab.press("f")
   wait(4s)
   expect verdict(tab) == "Narrowest clearance: 8.2 mm"
   expect tab.texts(css(".swallowed .badge")) == ["shown"]

@@ -3,8 +3,8 @@ import json
 import random
 import test_tabs { BrowserTab, css, wait }
 import ./helpers {
-  belly_list, first_verdict, fit_crate, open_after, open_game, press_times, served, start_over,
-  turn_crate_end_on, verdict,
+  belly_list, first_verdict, fit_crate, open_after, open_game, press_times, served, showing_verdict,
+  start_over, turn_crate_end_on, verdict,
 }
 import ./rules/belly { Belly, Swallowed }
 import ./rules/meals { Meal, stored_pose }
@@ -48,7 +48,7 @@ test "a meal that's left during Show me comes back as it was before" {
 
   // By the later time, it has reached the stored pose.
   wait(each(1s, 2s))
-  expect verdict(tab) == "Like this…"
+  expect verdict(tab) == showing_verdict
   tab.click("Serve Sofa")
   tab.set_frame_rate(1)
   wait(5s)

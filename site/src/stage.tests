@@ -128,6 +128,24 @@ test "every meal has a flag on each corner that sticks out, and on no other" {
   expect clear.filter(corner => shown.has_flag(corner)) == []
 }
 
+test "a meal that's stopped is drawn where it had got to, with a flag on each corner that's out" {
+  set_time_limit(120s)
+  tab = open_game()
+  tab.click("Show me")
+  wait(500ms)
+  tab.click("Stop")
+  tab.set_frame_rate(1)
+  wait(4s)
+
+  // Half a second is this share of Show me's way, which slows as it goes.
+  share = 1.0 - (1.1 / 1.6) * (1.1 / 1.6)
+  held = Meal.tea_crate.first_pose().toward(stored_pose(:tea_crate), share)
+  shown = scene_in(tab, :tea_crate, held)
+  outside = shown.corners.filter(corner => beyond(mouth, corner) > 0.0)
+  expect verdict(tab).starts_with("{outside.size} corners stick out")
+  expect shown.corners.filter(corner => shown.has_flag(corner)) == outside
+}
+
 test "on a phone, the flags on a low meal are all above the verdict" {
   set_time_limit(120s)
   tab = open_game()

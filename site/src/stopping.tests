@@ -1,8 +1,9 @@
 // Stopping Show me, and whose meal it is afterward.
 import test_tabs { BrowserTab, css, wait }
 import ./helpers {
-  belly_list, entries, feed, finish_gulp, first_verdict, fit_crate, open_game, press_keys, report,
-  save_after, serve_crate, served, start_over, tally, verdict,
+  belly_list, entries, feed, finish_gulp, first_verdict, fit_crate, open_game, pixel_of, point_at,
+  press_keys, report, save_after, serve_crate, served, showing_verdict, stage, start_over, tally,
+  verdict,
 }
 
 with test_tabs
@@ -23,6 +24,7 @@ fn open_showing_for(time: Duration) -> BrowserTab {
 // Nothing that follows needs many frames.
 fn open_stopped_after(time: Duration) -> BrowserTab {
   tab = open_showing_for(time)
+  expect verdict(tab) == showing_verdict
   tab.click("Stop")
   tab.set_frame_rate(2)
   tab
@@ -77,6 +79,103 @@ test "the button keeps the focus, so Enter starts Show me and stops it" {
   expect tab.is_focused("Stop")
   tab.press("enter")
   expect tab.is_focused("Show me") and 15.0 < overhang(tab) < 35.0
+}
+
+test "a key that's pressed before the meal has moved makes its usual move, and Show me is over" {
+  tab = open_showing_for(0s)
+  tab.press("up")
+  tab.set_frame_rate(2)
+  for _ in 0..2 {
+    expect verdict(tab) == "7 corners stick out, the worst by 39.2 mm"
+    expect tally(tab).starts_with("0 of 12 meals")
+    wait(5s)
+  }
+}
+
+test "a mouse or a finger stops the meal as it's pressed, and drags it on from there" {
+  set_time_limit(120s)
+  is_finger = each(false, true)
+  tab = open_showing_for(500ms)
+
+  // Chromium reports no move of a finger until it has gone 15 pixels.
+  (from, to) = (pixel_of(tab, 0.0, 0.0), pixel_of(tab, 8.0, 0.0))
+  if is_finger {
+    tab.finger_down(stage, from.0, from.1)
+  } else {
+    tab.point_at(stage, from.0, from.1)
+    expect verdict(tab) == showing_verdict
+    tab.pointer_down()
+  }
+
+  stopped = overhang(tab)
+  tab.set_frame_rate(2)
+  wait(3s)
+  expect 15.0 < stopped < 35.0 and overhang(tab) == stopped
+
+  // No corner moves farther than the pointer does, and this way turns the crate toward end-on.
+  if is_finger { tab.finger_move(stage, to.0, to.1) } else { tab.point_at(stage, to.0, to.1) }
+  expect 0.0 < stopped - overhang(tab) <= 8.0
+}
+
+// The verdict stands for the pose.
+test "the wheel or a key stops it, and makes the same move that it would make after Stop" {
+  set_time_limit(180s)
+  move = each("wheel", "up", "q", "w", "shift+a")
+  tab = open_game()
+  var verdicts = List<Text>()
+  for presses_stop in [true, false] {
+    tab.click("Reset")
+    tab.click("Show me")
+    wait(500ms)
+    if presses_stop {
+      tab.click("Stop")
+      verdicts.push(verdict(tab))
+    }
+
+    if move == "wheel" { tab.scroll_by(stage, 0.0, 100.0) } else { tab.press(move) }
+    wait(500ms)
+    verdicts.push(verdict(tab))
+  }
+
+  expect 15.0 < overhang(tab) < 35.0
+  expect verdicts[0] != verdicts[1] and verdicts[1] == verdicts[2]
+}
+
+test "the fish waits for a meal that's caught in the stored pose to be let go" {
+  set_time_limit(120s)
+  tab = open_showing_for(until_it_rests)
+  point_at(tab, 0.0, 0.0)
+  tab.pointer_down()
+  tab.set_frame_rate(2)
+  wait(5s)
+  expect verdict(tab) == "It fits! Let go." and belly_list(tab).is_empty()
+  tab.pointer_up()
+  wait(1s)
+  expect entries(tab) == [crate_as_shown]
+}
+
+test "the tools, F, the sound button and the help don't stop it, and nothing stops the gulp" {
+  set_time_limit(120s)
+  tab = open_showing_for(300ms)
+  for label in ["Nudge", "Tumble", "Spin", "Sound", "How to play"] { tab.click(label) }
+  tab.press("up")
+  tab.click("Got it")
+  tab.press("f")
+  expect verdict(tab) == showing_verdict and tab.is_visible("Stop")
+  expect tab.is_disabled("Reset") and tab.is_disabled("Hint")
+
+  tab.set_frame_rate(2)
+  wait(3s)
+  expect verdict(tab) == "Down it goes…" and not tab.is_visible("Stop")
+  tab.press("up")
+  tab.scroll_by(stage, 0.0, 100.0)
+  point_at(tab, 60.0, 0.0)
+  tab.pointer_down()
+  point_at(tab, 60.0, -60.0)
+  tab.pointer_up()
+  expect verdict(tab) == "Down it goes…"
+  finish_gulp()
+  expect verdict(tab) == "Narrowest clearance: 8.2 mm" and entries(tab) == [crate_as_shown]
 }
 
 test "a pose that Show me found earns nothing, whatever is done between Stop and the gulp" {

@@ -10,7 +10,7 @@ live message = match game.phase {
   :aiming if game.can_swallow => if hand.is_holding { "It fits! Let go." } else { "It fits!" }
   :aiming if game.can_feed => "It fits, with {wording.tenths(game.clearance)} to spare"
   :aiming => wording.sticking_out(game.flagged.size, game.overhang)
-  :showing => "Like this…"
+  :showing => "Like this… Grab it to take over"
   :gulping => "Down it goes…"
   :reporting => "Narrowest clearance: {wording.tenths(game.clearance)}"
   :full => "There's nothing left to swallow."
