@@ -178,6 +178,11 @@ h1 em { color: var(--glow); font-size: 1.3em; font-weight: 700 }
 }
 
 .hints { display: flex }
+
+/* Stop is as wide as Show me, so that the buttons beside it stay where they are. */
+.hints [data-room-for] { text-align: start }
+.hints [data-room-for]::after { content: attr(data-room-for); display: block; height: 0; visibility: hidden }
+
 .segmented { background: #0a1530 }
 .controls [aria-pressed="true"] { background: #1c3a6b; color: var(--glow) }
 

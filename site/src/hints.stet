@@ -97,11 +97,8 @@ pub view HintButtons() {
       disabled={not (@is_aiming or @is_showing) or game.is_second_helping}
       on.click={if @is_showing { game.stop_showing() } else { game.show_answer() }}
     >
-      if @is_showing {
-        <Icon name={icons.circle_stop}/>"Stop"
-      } else {
-        <Icon name={icons.wand_sparkles}/>"Show me"
-      }
+      <Icon name={if @is_showing { icons.circle_stop } else { icons.wand_sparkles }}/>
+      <span data-room-for="Show me">if @is_showing { "Stop" } else { "Show me" }</span>
     </button>
   </div>
 }

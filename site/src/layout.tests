@@ -3,7 +3,7 @@
 import test_tabs { BoundingBox, BrowserTab, css, open_blank_tab, role, wait }
 import ./helpers {
   bad_save, color_at, feed, finish_gulp, first_verdict, fit_crate, flag_red, hint_picture,
-  open_game, pixel_of, press_keys, save_after, serve_crate, stage, verdict,
+  open_game, pixel_of, press_keys, save_after, serve_crate, showing_verdict, stage, verdict,
 }
 import ./plain_geometry { place_of }
 import ./rules/meals { Meal }
@@ -139,6 +139,25 @@ test "on any phone that's held sideways, every meal can be played without scroll
   for (width, height) in phones {
     tab.resize(width, height)
     expect out_of_sight(tab, for_play + ["Next meal"], width, height) == []
+  }
+}
+
+test "Stop and its verdict are in sight, and neither press moves the stage, Reset or Hint" {
+  set_time_limit(180s)
+  tab = open_on_either_screen()
+  tab.set_frame_rate(4)
+  steady = [stage, "Reset", "Hint"]
+  for (width, height) in [(667, 375), (390, 800), (1280, 800), (568, 320), (360, 700), (900, 600)] {
+    tab.resize(width, height)
+    tab.click("Reset")
+    before = steady.map(target => tab.bounding_box(target))
+    tab.click("Show me")
+    wait(500ms)
+    expect verdict(tab) == showing_verdict and not tab.overflows_horizontally(css(".verdict"))
+    expect out_of_sight(tab, [css(".verdict"), "Stop"], width, height) == []
+    expect steady.map(target => tab.bounding_box(target)) == before
+    tab.click("Stop")
+    expect steady.map(target => tab.bounding_box(target)) == before
   }
 }
 
