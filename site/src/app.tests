@@ -38,6 +38,14 @@ test "the help explains bests, stars and second helpings" {
   }
 }
 
+test "the help tells how to stop Show me, and whose meal it is then" {
+  tab = open_game()
+  tab.click("How to play")
+  for words in ["grab the meal, move it, or press Stop", "with no stars, unless you press Reset"] {
+    expect tab.has_text(css("dialog"), words)
+  }
+}
+
 test "the sound stays off after a reload" {
   tab = open_game()
   expect tab.attribute("Sound", "aria-pressed") == "true"

@@ -28,6 +28,10 @@ pub view Help() {
         <li><b>"Nudge"</b>" it with Shift or two fingers, or pick Nudge and drag."</li>
       </ul>
       <p>
+        "To stop " <b>"Show me"</b> " before the gulp, grab the meal, move it, or press Stop. Once "
+        "Show me has moved a meal, it counts as shown, with no stars, unless you press Reset."
+      </p>
+      <p>
         "A meal's "
         <b>"best"</b>
         " is the most clearance with which you've fed it by hand, so Show "
