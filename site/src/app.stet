@@ -36,6 +36,9 @@ claim before Serving.begin_gulp(shown) {
 claim never uses Belly.swallow except [game.offer]
 claim never uses Belly.swallow_again except [game.offer_again, Belly.recover]
 
+// Only one function starts Show me. That only its button calls that one is tested.
+claim never uses Serving.begin_showing except [game.show_answer]
+
 // Nothing else is saved, so no other handler can drop or change an entry or a best.
 claim never uses Storage.set except [
   game.offer,

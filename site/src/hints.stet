@@ -98,7 +98,9 @@ pub view HintButtons() {
       on.click={if @is_showing { game.stop_showing() } else { game.show_answer() }}
     >
       <Icon name={if @is_showing { icons.circle_stop } else { icons.wand_sparkles }}/>
-      <span data-room-for="Show me">if @is_showing { "Stop" } else { "Show me" }</span>
+      <span data-room-for="Show me">
+        if @is_showing { "Stop" } else { "Show me" }
+      </span>
     </button>
   </div>
 }

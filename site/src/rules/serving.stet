@@ -35,7 +35,17 @@ pub type Serving {
   claim if @is_second_helping {
     @phase is :aiming | :gulping | :reporting and not @kept(@meal).was_shown
   }
-  // Switching to an uneaten meal and Show me leave every such pose as it was.
+  // Once Show me has stopped, nothing but asking for it again starts it.
+  claim every method except [begin_showing] {
+    if @phase == :showing { old @phase == :showing }
+  }
+  // Nothing makes a meal that Show me has moved the player's own, short of starting it afresh.
+  claim every method except [reset, serve_again] {
+    every meal: Meal {
+      if (old self).kept(meal).was_shown { @kept(meal).was_shown or @kept(meal) == untouched(meal) }
+    }
+  }
+  // Switching to an uneaten meal and Show me, until it's stopped, leave all that's kept as it was.
   claim every method except [
     move_by_hand,
     reset,
@@ -94,13 +104,14 @@ pub fn Serving.serve_again(edit self, meal: Meal, eaten: Belly) {
 pub fn Serving.move_by_hand(edit self, to: Pose) {
   claim @meal == old @meal and @phase == old @phase
   claim if @phase == :aiming { @held == to } else { identical(self, old self) }
+  claim @kept(@meal).was_shown == (old self).kept(@meal).was_shown
 
   // Moving one meal never changes another's pose.
   claim every other: Meal { other == @meal or @kept(other) == (old self).kept(other) }
 
   if @phase != :aiming { return }
-  @held = to
   @moved[@meal] = Kept { ..@kept(@meal), pose: to }
+  @held = to
 }
 
 // This undoes whatever Show me did, so the meal is the player's own again.
@@ -144,15 +155,29 @@ pub fn Serving.forget_pose(edit self, meal: Meal) {
 }
 
 pub fn Serving.begin_showing(edit self) {
+  claim @meal == old @meal and @held == old @held
+
   if @phase == :aiming and not @is_second_helping { @phase = :showing }
 }
 
 pub fn Serving.glide(edit self, to: Pose) {
+  claim if old @phase == :showing { @held == to } else { identical(self, old self) }
+
   if @phase == :showing { @held = to }
 }
 
 // Hands the meal to the player, where it has got to.
 pub fn Serving.stop_showing(edit self) {
+  claim @meal == old @meal and @held == old @held
+  claim if old @phase == :showing { @phase == :aiming } else { identical(self, old self) }
+  claim every other: Meal { other == @meal or @kept(other) == (old self).kept(other) }
+
+  // It's still the player's own just if it was, and Show me hasn't moved it.
+  spec before = (old self).kept(old @meal)
+  claim if old @phase == :showing {
+    @kept(@meal).was_shown == (before.was_shown or @held != before.pose)
+  }
+
   if @phase != :showing { return }
   if @held != @kept(@meal).pose { @moved[@meal] = Kept { pose: @held, was_shown: true } }
   @phase = :aiming
