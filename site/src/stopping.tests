@@ -141,6 +141,17 @@ test "the wheel or a key stops it, and makes the same move that it would make af
   expect verdicts[0] != verdicts[1] and verdicts[1] == verdicts[2]
 }
 
+test "a drag that began before Show me stops it with its next move" {
+  tab = open_game()
+  point_at(tab, 0.0, 0.0)
+  tab.pointer_down()
+  tab.press_in("Show me", "enter")
+  wait(500ms)
+  expect verdict(tab) == showing_verdict
+  point_at(tab, 3.0, 0.0)
+  expect 15.0 < overhang(tab) < 35.0
+}
+
 test "the fish waits for a meal that's caught in the stored pose to be let go" {
   set_time_limit(120s)
   tab = open_showing_for(until_it_rests)
@@ -240,6 +251,25 @@ test "a stopped meal comes back as it was left, and leaves the others the player
   finish_gulp()
   tab.click("Serve Sofa")
   expect verdict(tab) == stopped and entries(tab) == [crate_by_hand]
+}
+
+test "another tab's meal leaves a stopped one alone, and its Start over gives it back afresh" {
+  set_time_limit(120s)
+  tab = open_stopped_after(500ms)
+  stopped = verdict(tab)
+  other = open_game()
+  other.set_frame_rate(1)
+  other.click("Serve Sofa")
+  other.click("Show me")
+  finish_gulp()
+  expect belly_list(tab) == ["Sofa"] and verdict(tab) == stopped
+
+  start_over(other)
+  other.close()
+  expect verdict(tab) == first_verdict
+  fit_crate(tab)
+  finish_gulp()
+  expect entries(tab) == [crate_by_hand]
 }
 
 test "a second helping never starts from where Show me was stopped, and earns its own best" {
