@@ -39,15 +39,15 @@ meal stops Show me, and makes its usual move from where the meal has got to. The
 play don't stop it, and nothing stops a gulp. Stopping never makes the meal jump, and Show me moves
 it no further unless it's pressed again, when it goes on from the pose on show.
 
-**A meal that Show me has moved counts as shown until it's back in its first pose by Reset** or Start
-over, however you turn it afterward, and even if you try another meal in between. It goes down when
-it fits, as any first serving does, but it's listed as shown and sets no best. If Show me is stopped
-before it has moved the meal, the meal is still your own.
+**A meal that you take over counts as shown, until Reset or Start over,** however you turn it, and
+even if you try another meal in between. It goes down when it fits, as any first serving does, but
+it's listed as shown and sets no best. If you stop Show me before it has moved a meal of your own,
+that's still your own.
 
 That's our choice, and a question for the owner, since the ticket on stopping doesn't say whose meal
-it is. Otherwise a late Stop, with or without a token nudge, would earn three stars for the pose that
-Show me found. The price is that a meal which is stopped early and finished by hand earns none either,
-short of Reset or a second helping.
+it is. Otherwise a late Stop, with or without a token nudge, would earn three stars for the pose
+that Show me found. The price is that a meal which is stopped early and finished by hand earns none
+either, short of Reset or a second helping.
 
 ### Bests and stars
 
@@ -145,16 +145,24 @@ rounding decides whether a meal fits. These are proved, for calls that return:
   - Recovering leaves each best at least as large as an earlier belly of the same game had it.
 - **Every best is the clearance of a pose that fits, and that the player fed by hand.**
   - A second helping is offered only while it's on show, in the pose that's kept for it, and Show me
-    can't run during one. Recovering brings back only poses that the earlier belly had as the
-    player's. A save that's edited by hand can claim any pose that fits.
+    can't run during one, and had no part in that pose. Recovering brings back only poses that the
+    earlier belly had as the player's. A save that's edited by hand can claim any pose that fits.
 - A best earns one star, two from half of par, and three from four fifths. The clearance that's named
   for the next star earns it, and a tenth less doesn't. Adding up the stars is only tested.
 - **Moving one meal by hand never changes another's pose.** Reset is such a move.
-- **Switching meals never lets a pose that Show me found be listed as the player's own.**
+- **Neither switching meals nor stopping Show me lets a pose that Show me found be listed as the
+  player's own.**
   - A meal comes back in the pose that's kept for it. A move by hand sets that, and none is taken
-    during Show me. A second helping that has none is given its best's, or else its first. Otherwise
-    it's only ever put back to the first, by the meal's own gulp or by being forgotten.
-  - The belly is never offered a pose as the player's own unless it's the one kept for that meal.
+    until Show me has stopped. Stopping sets it too, and marks it as shown if Show me moved the meal.
+  - The mark goes only with the pose: on Reset, or when a second helping is served, which give the
+    best's pose or else the first. Otherwise a kept pose is only ever put back to the first, by the
+    meal's own gulp or by being forgotten.
+  - The belly is never offered a pose as the player's own unless it's the one kept for that meal, and
+    isn't marked.
+- **Stopping Show me leaves the meal exactly where it is,** and in the player's hands. Asking for
+  Show me doesn't move it either.
+- **Once it's stopped, a step of Show me changes nothing,** and only asking again starts it. Which
+  controls stop it and ask for it is only tested.
 - A swallowed meal's clearance is the smallest of the gaps between any of its corners and any lip.
   A corner's smallest gap is its true distance inside the lips, rounded down to a hundredth of a
   millimeter. The smallest of all is negative just when the meal doesn't fit. A best and a par
@@ -183,6 +191,10 @@ These are only tested:
   where that pose is. The painted ghost and the picture's colors are read back for the amethyst.
 - That the controls hand the right poses to the rules that keep them. That the poses are forgotten
   on a Start over in any tab, and not when another tab only eats some other meal.
+- That a drag, the wheel or a key moves a meal on from where Show me was stopped, and that a second
+  Show me does too. That Stop and its verdict are in sight, and that neither press moves the stage,
+  Reset or Hint, in six sizes of window. The wheel with Ctrl and a mouse's other buttons aren't
+  tried.
 - That a second helping waits for Feed, that its narrowest gap is marked, and that the side view
   shows it once. That a report says "New best" at the right times.
 - That the stars have words for a screen reader, though none has been tried.
