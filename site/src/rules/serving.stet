@@ -68,7 +68,11 @@ pub fn Serving.new(meal: Meal) -> Serving {
 // How the player last held this meal, or else how it first arrives.
 pub fn Serving.kept(self, meal: Meal) -> Kept { @moved.get(meal) else untouched(meal) }
 
-fn untouched(meal: Meal) -> Kept { Kept { pose: meal.first_pose() } }
+fn untouched(meal: Meal) -> Kept {
+  claim result.pose == meal.first_pose() and not result.was_shown
+
+  Kept { pose: meal.first_pose() }
+}
 
 pub fn Serving.switch_to(edit self, meal: Meal) {
   claim @phase == :aiming and @meal == meal and @held == (old self).kept(meal).pose
