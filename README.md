@@ -118,60 +118,61 @@ It has these limits:
 ## The rules, and what's proved
 
 Poses and corners are whole numbers, and a corner's head-on position is an exact fraction, so no
-rounding decides whether a meal fits. These are proved, for calls that return:
+rounding decides whether a meal fits.
+
+The proofs are about the rules that the page calls on: the fit, the belly, the stars and the meal on
+show. **That each control calls the right rule with the right pose, and that the answer is drawn and
+saved, is only tested,** except where a line below says "the page". So to a proof, a move "by hand"
+is any move that the page passes on as the player's. The proofs cover calls that return, and those
+about the page assume that it runs as Stet's experimental model says.
+
+These are proved:
 
 - **A meal goes down only if its whole outline is inside the mouth.**
-  - The belly takes a meal exactly when all its corners are inside and it hasn't been eaten, and a
-    second helping exactly when they're inside and it has.
-  - The fit is judged from a solid's list of corners, but the outline is drawn from its blocks'
-    faces. "Its whole outline" rests on these having the same corners, and they do, as far as the
-    list of facets that's handed over to be painted.
-  - Any triangle between three points inside the mouth is inside too. That such triangles cover an
-    outline is geometry that we take as given.
-  - Whichever handler or task runs, a gulp begins only once the belly has taken the meal on show, in
-    the pose on show. No meal is being gulped or reported on unless it fits as it's held.
+  - The belly takes an uneaten meal, or a second helping of an eaten one, exactly when all its
+    corners are inside.
+  - The page begins a gulp only once the belly has taken the meal on show, in the pose on show. No
+    meal is gulped or reported on unless it fits as it's held.
+  - The corners that are judged are just those of the faces that are handed over to be painted.
+  - A triangle between three points inside the mouth is inside too. We take it as given that such
+    triangles cover an outline.
 - **The corners to flag are the ones that stick out,** and there's at least one unless the meal fits.
 - **Every meal has a stored pose that fits,** by the same test that the belly uses.
 - **Each swallowed meal is added to the belly's list exactly once.**
-  - Swallowing adds it to the end, a refusal changes nothing, and no belly lists a meal twice.
-  - None of the belly's methods drops, changes or reorders an entry. A second helping adds none.
-  - Recovering puts back every meal that an earlier belly of the same game had, and adds no other.
-  - The page saves only by five short functions, which offer the belly a meal, offer it a second
-    helping, recover what it has lost, empty it, and switch the sound. It calls the one that empties
-    it only after a yes.
-- **None of the belly's methods makes a best smaller,** and a tie keeps the earlier pose.
-  - A first gulp by hand is its meal's best, and a shown one sets none. A second helping that the
-    belly takes is the new best just when it's larger, and changes no other meal's.
-  - Recovering leaves each best at least as large as an earlier belly of the same game had it.
-- **Every best is the clearance of a pose that fits, and that the player fed by hand.**
-  - A second helping is offered only while it's on show, in the pose that's kept for it, and Show me
-    can't run during one, and had no part in that pose. Recovering brings back only poses that the
-    earlier belly had as the player's. A save that's edited by hand can claim any pose that fits.
-- A best earns one star, two from half of par, and three from four fifths. The clearance that's named
-  for the next star earns it, and a tenth less doesn't. Adding up the stars is only tested.
-- **Moving one meal by hand never changes another's pose.** Reset is such a move.
-- **Neither switching meals nor stopping Show me lets a pose that Show me found be listed as the
-  player's own.**
-  - A meal comes back in the pose that's kept for it. A move by hand sets that, and none is taken
-    until Show me has stopped. Stopping sets it too, and marks it as shown if Show me moved the meal.
-  - The mark goes only with the pose: on Reset, or when a second helping is served, which give the
-    best's pose or else the first. Otherwise a kept pose is only ever put back to the first, by the
-    meal's own gulp or by being forgotten.
-  - The belly is never offered a pose as the player's own unless it's the one kept for that meal, and
-    isn't marked.
+  - It goes on the end, and no meal is listed twice. A refused meal or a second helping adds nothing.
+  - When another tab saves over a meal, this tab repairs the belly. The repair puts back the meals
+    that this tab had, and adds no other. No gulp or repair drops, changes or reorders an entry.
+  - The repair puts nothing back into a different game. But a cleared game counts as the same as one
+    that was never started over, so a cleared meal can come back (see REVIEWS.md).
+  - The page saves in only five places: a gulp, a second helping, that repair, Start over and the
+    sound button. It starts over only after a yes.
+- **No gulp or repair makes a best smaller,** and a tie keeps the earlier pose.
+  - A first gulp that's offered as the player's own is its meal's best, and a shown one sets none.
+    That a meal which you fit yourself is offered as your own is only tested.
+  - A second helping is the new best just when it's larger, and changes no other meal's.
+  - The repair leaves each best at least as large as this tab had it, and makes none up.
+- **Every best comes from a pose that fits, and that was fed by hand.** A save that's edited by hand
+  can claim any pose that fits.
+  - The page offers a pose as the player's own only if it's the one kept for the meal on show, and
+    isn't marked as shown.
+  - Stopping Show me marks the meal as shown if Show me has moved it. Moving it by hand, or trying
+    another meal, leaves the mark on. The mark comes off only when the meal goes back to its first
+    pose or its best's.
+  - Show me can't run during a second helping, and a second helping never starts from a marked pose.
+- **A meal comes back in the pose that's kept for it,** which a move by hand, Reset or a Stop sets.
+  Moving or resetting one meal never changes another's pose.
 - **Stopping Show me leaves the meal exactly where it is,** and in the player's hands. Asking for
   Show me doesn't move it either.
-- **Once it's stopped, a step of Show me changes nothing,** and only asking again starts it. Which
-  controls stop it and ask for it is only tested.
-- A swallowed meal's clearance is the smallest of the gaps between any of its corners and any lip.
-  A corner's smallest gap is its true distance inside the lips, rounded down to a hundredth of a
-  millimeter. The smallest of all is negative just when the meal doesn't fit. A best and a par
-  are that smallest gap, rounded to a tenth.
-- A pose puts each corner where its quaternion and its nudge say. Turning a meal keeps each corner
-  exactly as far from its middle.
+- **Once it's stopped, Show me's steps don't move the meal,** and only asking again starts it. That
+  stopping also calls off the gulp at the end of Show me is only tested.
+- **A best earns one star, two from half of par, and three from four fifths.** The clearance that's
+  named for the next star earns it, and a tenth less doesn't. That par is the stored pose's
+  clearance is only tested, as is adding up the stars.
+- **A clearance is the narrowest gap between any corner and any lip,** measured exactly and then
+  rounded. The gap is negative just when the meal doesn't fit.
+- **A meal is never squeezed.** A pose only turns it and slides it, and each corner stays exactly as
+  far from its middle.
 - The search for the next meal gives one that hasn't been eaten, unless they all have.
-
-The claims about handlers assume that a page runs as Stet's experimental model says.
 
 Two things are checked as the code runs. A block with a corner that's on none of its faces stops the
 build, which is when the meals are made. And a save is tested against the belly's rules as it loads.
@@ -201,7 +202,7 @@ These are only tested:
 - When the notice of an unreadable save shows. It's marked as an alert, but no screen reader has
   been tried.
 - That the belly's skin goes round every meal, in generated orders and poses.
-- That each of the five functions that save changes just what it should, since the proofs don't
+- That each of the five places that save changes just what it should, since the proofs don't
   follow a value into the browser's storage. That includes full storage, refusing a bad save, and
   carrying on from an earlier version's. The belly is in the area that outlasts a killed browser,
   though no test kills one.
