@@ -53,6 +53,7 @@ pub fn tally(tab: BrowserTab) -> Text { tab.texts(css(".tally")).join("") }
 
 pub const first_verdict = "8 corners stick out, the worst by 39.6 mm"
 pub const showing_verdict = "Like this… Grab it to take over"
+pub const shown_warning = "Counts as shown: no stars unless you Reset."
 
 pub fn press_times(tab: BrowserTab, key: Str, times: Int) {
   for _ in 0..times { tab.press(key) }

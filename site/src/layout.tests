@@ -3,7 +3,8 @@
 import test_tabs { BoundingBox, BrowserTab, css, open_blank_tab, role, wait }
 import ./helpers {
   bad_save, color_at, feed, finish_gulp, first_verdict, fit_crate, flag_red, hint_picture,
-  open_game, pixel_of, press_keys, save_after, serve_crate, showing_verdict, stage, verdict,
+  open_game, pixel_of, press_keys, save_after, serve_crate, showing_verdict, shown_warning, stage,
+  verdict,
 }
 import ./plain_geometry { place_of }
 import ./rules/meals { Meal }
@@ -158,6 +159,29 @@ test "Stop and its verdict are in sight, and neither press moves the stage, Rese
     expect steady.map(target => tab.bounding_box(target)) == before
     tab.click("Stop")
     expect steady.map(target => tab.bounding_box(target)) == before
+  }
+}
+
+test "the warning after Stop is in sight, covers nothing, and moves neither the stage nor a button" {
+  set_time_limit(180s)
+  tab = open_on_either_screen()
+  tab.set_frame_rate(4)
+  steady = [stage, "Reset", "Hint"]
+  warning = css("p", text: shown_warning)
+  for (width, height) in windows[..] + [(900, 700), (800, 390)] {
+    tab.resize(width, height)
+    tab.click("Reset")
+    before = steady.map(target => tab.bounding_box(target))
+    tab.click("Show me")
+    wait(500ms)
+    tab.click("Stop")
+    for _ in 0..2 {
+      expect out_of_sight(tab, [warning], width, height) == []
+      expect steady.map(target => tab.bounding_box(target)) == before
+      expect not tab.bounding_boxes(all_else).any(box => box.overlaps(before[0]))
+      expect not for_play.any(it => tab.bounding_box(it).overlaps(tab.bounding_box(warning)))
+      tab.click("Hint")
+    }
   }
 }
 

@@ -1,9 +1,9 @@
 // Stopping Show me, and whose meal it is afterward.
-import test_tabs { BrowserTab, css, wait }
+import test_tabs { BrowserTab, css, role, wait }
 import ./helpers {
   belly_list, entries, feed, finish_gulp, first_verdict, fit_crate, open_game, pixel_of, point_at,
-  press_keys, report, save_after, serve_crate, served, showing_verdict, stage, start_over, tally,
-  verdict,
+  press_keys, report, save_after, serve_crate, served, showing_verdict, shown_warning, stage,
+  start_over, tally, verdict,
 }
 
 with test_tabs
@@ -286,4 +286,40 @@ test "a second helping never starts from where Show me was stopped, and earns it
   fit_crate(tab)
   feed(tab)
   expect entries(tab) == ["Tea crate shown 8.2 mm to spare Best 0.5 mm one star"]
+}
+
+// A screen reader announces a status.
+fn is_warned(tab: BrowserTab) -> Bool { tab.texts(role(:status)).has(shown_warning) }
+
+test "a meal that's taken over says that it counts as shown, until Reset makes it the player's" {
+  set_time_limit(120s)
+  tab = open_stopped_after(500ms)
+  expect is_warned(tab)
+  tab.press("up")
+  expect is_warned(tab)
+  tab.click("Hint")
+  expect is_warned(tab)
+  tab.click("Serve Sofa")
+  expect not is_warned(tab)
+  tab.click(serve_crate)
+  expect is_warned(tab)
+  tab.click("Reset")
+  expect not is_warned(tab)
+  fit_crate(tab)
+  finish_gulp()
+  expect report(tab)[1..3] == ["New best", "one star"] and entries(tab) == [crate_by_hand]
+}
+
+test "the warning lasts until the gulp begins, and a second helping has none" {
+  set_time_limit(120s)
+  tab = open_stopped_after(500ms)
+  tab.click("Show me")
+  wait(1s)
+  expect verdict(tab) == showing_verdict and is_warned(tab)
+  wait(3s)
+  expect verdict(tab) == "Down it goes…" and not is_warned(tab)
+  finish_gulp()
+  expect report(tab) == ["Narrowest clearance: 8.2 mm", "No stars yet"] and not is_warned(tab)
+  tab.click("Try again")
+  expect verdict(tab) == first_verdict and not is_warned(tab)
 }
