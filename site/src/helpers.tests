@@ -26,6 +26,16 @@ pub fn save_after(menu: [Meal]) -> Text {
   json.encode(eaten)
 }
 
+// What a tab saves once it has started over, and eaten these meals.
+pub fn new_feast(number: Int, eaten: [Meal] = []) -> Text {
+  var belly = Belly(feast_id: "feast {number}")
+  for meal in eaten {
+    _ = belly.swallow(Swallowed { meal, pose: stored_pose(meal) })
+  }
+
+  json.encode(belly)
+}
+
 pub const bad_save = `{"contents":[{"meal":"whale"}]}`
 
 pub fn saved_list(tab: BrowserTab) -> List<Swallowed> {

@@ -1,13 +1,11 @@
 // An uneaten meal comes back as the player last held it.
-import json
 import random
 import test_tabs { BrowserTab, css, wait }
 import ./helpers {
-  belly_list, first_verdict, fit_crate, open_after, open_game, press_times, served, showing_verdict,
-  start_over, turn_crate_end_on, verdict,
+  belly_list, first_verdict, fit_crate, new_feast, open_after, open_game, press_times, served,
+  showing_verdict, start_over, turn_crate_end_on, verdict,
 }
-import ./rules/belly { Belly, Swallowed }
-import ./rules/meals { Meal, stored_pose }
+import ./rules/meals { Meal }
 
 with test_tabs
 
@@ -111,16 +109,6 @@ test "a meal that's eaten doesn't go straight back down when the site's data is 
   tab.store(:unsent, "belly", none)
   wait(1s)
   expect belly_list(tab).is_empty() and verdict(tab) == first_verdict
-}
-
-// What a tab saves once it has started over, and eaten these meals.
-fn new_feast(number: Int, eaten: [Meal] = []) -> Text {
-  var belly = Belly(feast_id: "feast {number}")
-  for meal in eaten {
-    _ = belly.swallow(Swallowed { meal, pose: stored_pose(meal) })
-  }
-
-  json.encode(belly)
 }
 
 test "another tab's Start over puts back the meal on show and the rest, and calls off Show me" {

@@ -1,9 +1,10 @@
 // Stopping Show me, and whose meal it is afterward.
+import random
 import test_tabs { BrowserTab, css, role, wait }
 import ./helpers {
-  belly_list, entries, feed, finish_gulp, first_verdict, fit_crate, open_game, pixel_of, point_at,
-  press_keys, report, save_after, serve_crate, served, showing_verdict, shown_warning, stage,
-  start_over, tally, verdict,
+  belly_list, entries, feed, finish_gulp, first_verdict, fit_crate, new_feast, open_game, pixel_of,
+  point_at, press_keys, report, save_after, saved_list, serve_crate, served, showing_verdict,
+  shown_warning, stage, start_over, tally, verdict,
 }
 
 with test_tabs
@@ -322,4 +323,69 @@ test "the warning lasts until the gulp begins, and a second helping has none" {
   expect report(tab) == ["Narrowest clearance: 8.2 mm", "No stars yet"] and not is_warned(tab)
   tab.click("Try again")
   expect verdict(tab) == first_verdict and not is_warned(tab)
+}
+
+type Step =
+  | take_over
+  | stop_at_once
+  | leave_showing
+  | try_another
+  | reset
+  | start_afresh
+  | clear_data
+
+// Each way of taking over ends with the crate 12 mm above its stored pose, where it sticks out.
+fn take_over(tab: BrowserTab, way: Int) {
+  tab.click("Show me")
+  wait(2200ms)
+  if way == 0 { tab.click("Stop") }
+  if way == 1 { tab.click(stage) }
+  press_keys(tab, "w w w w w w")
+}
+
+test "in any play, a meal says that it counts as shown just when it would go down as shown" {
+  set_time_limit(180s)
+  var dice = random.new(each(0..6))
+  tab = open_game()
+  tab.set_frame_rate(4)
+  var is_helped = false
+  for round in 0..8 {
+    match Step.all[max(dice.below(9) - 2, 0)] {
+      :take_over => {
+        take_over(tab, dice.below(3))
+        is_helped = true
+      }
+      :stop_at_once => {
+        tab.click("Show me")
+        tab.click("Stop")
+      }
+      :leave_showing => {
+        tab.click("Show me")
+        wait(750ms)
+        tab.click("Serve Sofa")
+        tab.click(serve_crate)
+      }
+      :try_another => {
+        tab.click("Serve Sofa")
+        expect not is_warned(tab)
+        tab.click(serve_crate)
+      }
+      :reset => {
+        tab.click("Reset")
+        is_helped = false
+      }
+      :start_afresh => {
+        tab.store(:unsent, "belly", new_feast(round))
+        is_helped = false
+      }
+      :clear_data => tab.store(:unsent, "belly", none)
+    }
+
+    expect is_warned(tab) == is_helped
+  }
+
+  if is_helped { press_keys(tab, "s s s s s s") } else { fit_crate(tab) }
+  was_warned = is_warned(tab)
+  wait(1s)
+  expect saved_list(tab).map(item => item.was_shown) == [was_warned] and not is_warned(tab)
 }
