@@ -42,12 +42,10 @@ it no further unless it's pressed again, when it goes on from the pose on show.
 **A meal that you take over counts as shown, until Reset or Start over,** however you turn it, and
 even if you try another meal in between. It goes down when it fits, as any first serving does, but
 it's listed as shown and sets no best. If you stop Show me before it has moved a meal of your own,
-that's still your own.
+that's still your own. Without this rule, a late Stop would earn three stars for Show me's pose.
 
-That's our choice, and a question for the owner, since the ticket on stopping doesn't say whose meal
-it is. Otherwise a late Stop, with or without a token nudge, would earn three stars for the pose
-that Show me found. The price is that a meal which is stopped early and finished by hand earns none
-either, short of Reset or a second helping.
+Under the verdict, such a meal has the words "Counts as shown: no stars unless you Reset." They stay
+through another Show me, and go when the mark comes off, the gulp begins or another meal is served.
 
 ### Bests and stars
 
@@ -158,6 +156,8 @@ These are proved:
   - Stopping Show me marks the meal as shown if Show me has moved it. Moving it by hand, or trying
     another meal, leaves the mark on. The mark comes off only when the meal goes back to its first
     pose or its best's.
+  - The page offers a meal that's in the player's hands as shown exactly when `counts_as_shown` is
+    true, which is the value that turns the warning on. That the words appear is only tested.
   - Show me can't run during a second helping, and a second helping never starts from a marked pose.
 - **A meal comes back in the pose that's kept for it,** which a move by hand, Reset or a Stop sets.
   Moving or resetting one meal never changes another's pose.
@@ -196,6 +196,9 @@ These are only tested:
   Show me does too. That Stop and its verdict are in sight, and that neither press moves the stage,
   Reset or Hint, in six sizes of window. The wheel with Ctrl and a mouse's other buttons aren't
   tried.
+- That the warning shows just when a meal would go down as shown, in generated play. That it's in
+  sight and moves nothing, in twelve sizes of window. It's marked as a status, but no screen reader
+  has been tried.
 - That a second helping waits for Feed, that its narrowest gap is marked, and that the side view
   shows it once. That a report says "New best" at the right times.
 - That the stars have words for a screen reader, though none has been tried.

@@ -134,12 +134,16 @@ h1 em { color: var(--glow); font-size: 1.3em; font-weight: 700 }
   font-size: 1rem;
 }
 
-.outcome [role="status"] { font-variant-numeric: tabular-nums; text-align: center }
-.verdict { margin: 0; padding-block: 0.4rem; color: var(--fits); font-size: 1rem }
+.said { font-variant-numeric: tabular-nums; text-align: center }
+.verdict { margin: 0; padding-block: 0.375rem; color: var(--fits); font-size: 1rem }
+
+/* The warning takes the room of the verdict's padding, so that it moves nothing else. */
+.warned .verdict { margin-top: -0.25rem; padding: 0 }
+.shown-warning { margin: 0; color: var(--gold); font-size: 0.85rem; line-height: 1rem }
 
 /* The verdict changes with every move, and mustn't shift Feed or the stage as it does. */
 .helping { flex-wrap: nowrap }
-.helping [role="status"] { flex: 0 1 22rem }
+.helping .said { flex: 0 1 22rem }
 .helping .verdict { padding: 0; line-height: 1.25 }
 
 .verdict.stuck { color: #ffb3c0 }

@@ -40,6 +40,9 @@ pub live held = @on_show.held
 pub live phase = @on_show.phase
 pub live is_second_helping = @on_show.is_second_helping
 
+// Whether the player has taken this meal over from Show me, so that it will earn no stars.
+pub live counts_as_shown = @on_show.kept(@meal).was_shown
+
 pub var has_hint = false
 
 // How far the meal has gone down, from 0 to 1.
@@ -144,7 +147,7 @@ pub fn swallow() {
   // Saving may run `catch_up`, so this holds on to the meal that's offered.
   var shown = @on_show
   earlier = @last_seen
-  was_shown = shown.phase != :aiming or shown.kept(shown.meal).was_shown
+  was_shown = shown.phase != :aiming or @counts_as_shown
   item = Swallowed { meal: shown.meal, pose: shown.held, was_shown }
   if offer(item) {
     shown.begin_gulp()
@@ -163,6 +166,9 @@ fn offer(item: Swallowed) -> Bool {
   // No pose is listed as the player's unless it's how they last held that meal, unhelped.
   proved require item.was_shown
     or @on_show.kept(item.meal) == Kept { pose: item.pose, was_shown: false }
+
+  // A meal in the player's hands goes down as shown just if the page warns that it will.
+  proved require if @on_show.phase == :aiming { item.was_shown == @counts_as_shown }
   claim if result { item.meal.fits(item.pose) }
 
   @saved.change(it => it.swallow(item))

@@ -18,14 +18,20 @@ live message = match game.phase {
 
 pub view Verdict() {
   <div class="outcome" class.helping={game.is_holding_second}>
-    <div role="status" aria-busy={hand.is_holding and not game.can_swallow}>
-      <p
-        class="verdict {game.phase.name}"
-        class.stuck={game.phase == :aiming and not game.is_fitting}
-      >
-        {@message}
+    <div class="said" class.warned={game.counts_as_shown}>
+      <div role="status" aria-busy={hand.is_holding and not game.can_swallow}>
+        <p
+          class="verdict {game.phase.name}"
+          class.stuck={game.phase == :aiming and not game.is_fitting}
+        >
+          {@message}
+        </p>
+        if game.phase == :reporting { <Standing/> }
+      </div>
+      // It's a status of its own, so that a screen reader doesn't repeat it with every move.
+      <p class="shown-warning" role="status">
+        if game.counts_as_shown { "Counts as shown: no stars unless you Reset." }
       </p>
-      if game.phase == :reporting { <Standing/> }
     </div>
     if game.phase == :reporting {
       <div class="choices">
