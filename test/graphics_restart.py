@@ -57,5 +57,31 @@ class GraphicsRestart(BrowserTest):
         self.assert_pictures_become(tab, before)
         self.assertEqual(tab.verdict(), "7 corners stick out, the worst by 39.2 mm")
 
+    def test_every_canvas_comes_back_each_time_even_one_that_was_hidden(self):
+        tab = self.open_still_game(1280, 800)
+        tab.feed_by_show_me("Sofa")
+        for button in ["Try again", "Hint"]:
+            tab.click(button)
+        before = self.pictures_at_rest(tab)
+
+        # The page hides some pictures itself, as a report does the menu on a phone.
+        for display in ["", "none", ""]:
+            tab.run(f"document.body.style.display = '{display}'")
+            tab.settle()
+            self.restart_graphics(tab)
+            tab.run("document.body.style.display = ''")
+            self.assert_pictures_become(tab, before)
+
+    def test_a_picture_that_appears_while_the_graphics_are_down_is_painted(self):
+        tab = self.open_still_game(1280, 800)
+        tab.click("Hint")
+        before = self.pictures_at_rest(tab)
+        tab.click("Hint")
+        tab.run("""addEventListener('contextlost', () => {
+            document.querySelector('.hints [aria-pressed]').click()
+        }, {capture: true, once: true})""")
+        self.restart_graphics(tab)
+        self.assert_pictures_become(tab, before)
+
 
 unittest.main()
