@@ -7,6 +7,7 @@ the narrowest clearance. Then have a second helping, and find more room for more
 
     stet run --watch    # serves the page
     stet test           # runs the tests, for which it needs Chromium
+    stet test --scripts # also plays the built page, for which it needs Python 3.10 or later
     stet prove          # proves the claims
 
 It's written in Stet, whose pages are experimental. It has been tried only in Chromium.
@@ -190,6 +191,7 @@ These are only tested:
   second helping and the ending, at 800×390 and 667×375.
 - That each meal's ghost is the outer outline of its stored pose, and that its picture is solid just
   where that pose is. The painted ghost and the picture's colors are read back for the amethyst.
+- That every picture comes back after the browser restarts its graphics, with no pose lost.
 - That the controls hand the right poses to the rules that keep them. That the poses are forgotten
   on a Start over in any tab, and not when another tab only eats some other meal.
 - That a drag, the wheel or a key moves a meal on from where Show me was stopped, and that a second
@@ -227,6 +229,7 @@ No test hears how a note sounds.
 - `site/src/art/` draws on a 2D canvas, in millimeters.
 - `site/src/game.stet` has the state of play, and the files beside it have the controls and views.
 - `site/src/app.stet` has the claims about every handler.
+- `test/` has scripts that do to Chromium what a page test can't, such as restarting its graphics.
 - `saved/` is Stet's record of what the page saves. A saved pose has to go on fitting, so a change
   to the mouth or to a meal's shape is a change to the saved data.
 

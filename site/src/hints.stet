@@ -64,7 +64,7 @@ pub view HintPicture() {
       key={game.meal}
       role="img"
       aria-label="{game.meal.title}, in a pose that fits"
-      on.mount={thumbnail.draw(element, game.meal, stored_pose(game.meal))}
+      on.mount={thumbnail.keep_drawn(element, game.meal, stored_pose(game.meal))}
     ></canvas>
   }
 }
