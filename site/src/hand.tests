@@ -1,5 +1,7 @@
 import test_tabs { BrowserTab }
-import ./helpers { first_verdict, open_game, pixel_of, point_at, stage, verdict }
+import ./helpers {
+  first_verdict, open_game, overhang, pixel_of, point_at, stage, turn_crate_end_on, verdict,
+}
 
 with test_tabs
 
@@ -70,4 +72,35 @@ test "a context menu lets go of the meal" {
   tab.fire_event(stage, "contextmenu")
   point_at(tab, 40.0, 20.0)
   expect verdict(tab) == first_verdict
+}
+
+// A place in the window stays where it is when the stage moves.
+fn slide_finger_to(tab: BrowserTab, x: F64, y: F64, finger: Int = 1) {
+  box = tab.bounding_box(stage)
+  tab.finger_move(stage, x - box.x, y - box.y, finger: finger)
+}
+
+// Puts a finger on the middle of the stage, and returns that place in the window.
+fn touch_middle(tab: BrowserTab) -> (F64, F64) {
+  box = tab.bounding_box(stage)
+  tab.finger_down(stage, box.width / 2.0, box.height / 2.0)
+  (box.x + box.width / 2.0, box.y + box.height / 2.0)
+}
+
+test "turning the phone under a finger leaves the meal in its pose, and the next drag tumbles it" {
+  tab = open_game()
+  tab.resize(390, 800)
+  turn_crate_end_on(tab)
+  (x, y) = touch_middle(tab)
+  slide_finger_to(tab, x + 20.0, y)
+  slide_finger_to(tab, x, y)
+  before = overhang(tab)
+  tab.resize(800, 390)
+  slide_finger_to(tab, x + 1.0, y)
+  expect verdict(tab).starts_with("1 corner sticks out") and overhang(tab).is_near(before, 1.0)
+
+  tab.finger_up()
+  (next_x, next_y) = touch_middle(tab)
+  slide_finger_to(tab, next_x + 60.0, next_y)
+  expect overhang(tab) > before + 10.0
 }

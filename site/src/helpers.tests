@@ -61,6 +61,13 @@ pub fn report(tab: BrowserTab) -> List<Text> { tab.texts(css(".verdict, .standin
 pub fn entries(tab: BrowserTab) -> List<Text> { tab.texts(css(".swallowed li")) }
 pub fn tally(tab: BrowserTab) -> Text { tab.texts(css(".tally")).join("") }
 
+// How far the verdict says that the worst corner sticks out, in millimeters.
+pub fn overhang(tab: BrowserTab) -> F64 {
+  said = verdict(tab)
+  figure = said.cut_text("by ").1 else panic("nothing sticks out: {said}")
+  figure.replace(" mm", "").to_float() else panic("there's no figure: {said}")
+}
+
 pub const first_verdict = "8 corners stick out, the worst by 39.6 mm"
 pub const showing_verdict = "Like this… Grab it to take over"
 pub const shown_warning = "Counts as shown: no stars unless you Reset."

@@ -2,7 +2,7 @@
 import random
 import test_tabs { BrowserTab, css, role, wait }
 import ./helpers {
-  belly_list, entries, feed, finish_gulp, first_verdict, fit_crate, new_feast, open_game, pixel_of,
+  belly_list, entries, feed, finish_gulp, first_verdict, fit_crate, new_feast, open_game, overhang, pixel_of,
   point_at, press_keys, report, save_after, saved_list, serve_crate, served, showing_verdict,
   shown_warning, stage, start_over, tally, verdict,
 }
@@ -29,13 +29,6 @@ fn open_stopped_after(time: Duration) -> BrowserTab {
   tab.click("Stop")
   tab.set_frame_rate(2)
   tab
-}
-
-// How far the verdict says that the worst corner sticks out, in millimeters.
-fn overhang(tab: BrowserTab) -> F64 {
-  said = verdict(tab)
-  figure = said.cut_text("by ").1 else panic("nothing sticks out: {said}")
-  figure.replace(" mm", "").to_float() else panic("there's no figure: {said}")
 }
 
 test "Stop leaves the meal where it has got to, for the usual controls" {
