@@ -1,6 +1,7 @@
-import test_tabs { BrowserTab }
+import test_tabs { BrowserTab, css }
 import ./helpers {
-  first_verdict, open_game, overhang, pixel_of, point_at, stage, turn_crate_end_on, verdict,
+  bad_save, first_verdict, open_game, overhang, pixel_of, point_at, stage, turn_crate_end_on,
+  verdict,
 }
 
 with test_tabs
@@ -103,4 +104,46 @@ test "turning the phone under a finger leaves the meal in its pose, and the next
   (next_x, next_y) = touch_middle(tab)
   slide_finger_to(tab, next_x + 60.0, next_y)
   expect overhang(tab) > before + 10.0
+}
+
+type Upset = turned | widened | notice | scrolled
+
+fn upset_stage(tab: BrowserTab, upset: Upset) {
+  before = tab.bounding_box(stage)
+  match upset {
+    :turned => tab.resize(800, 390)
+    :widened => tab.resize(520, 800)
+    :notice => tab.store(:unsent, "belly", bad_save)
+    :scrolled => tab.focus(css(".meals > :last-child"))
+  }
+
+  expect tab.bounding_box(stage) != before
+}
+
+test "whatever moves the stage in a drag, with any tool, a pixel moves the meal by a pixel at most" {
+  set_time_limit(180s)
+  tab = open_game()
+  tab.set_frame_rate(2)
+  tab.resize(390, 640)
+  tab.click(each("Tumble", "Spin", "Nudge"))
+  upset = each(Upset.turned, Upset.widened, Upset.notice, Upset.scrolled)
+  fingers = each(1, 2)
+
+  // The fingers are off the meal's middle, where Spin does nothing, and go far enough to be heard.
+  top = tab.bounding_box(stage).y
+  for finger in 1..=fingers {
+    x = 60.0 * F64(finger)
+    tab.finger_down(stage, x - 20.0, 260.0 - top, finger: finger)
+    slide_finger_to(tab, x, 260.0, finger: finger)
+  }
+
+  expect verdict(tab) != first_verdict
+  upset_stage(tab, upset)
+  for finger in 1..=fingers {
+    before = overhang(tab)
+    slide_finger_to(tab, 60.0 * F64(finger) + 1.0, 260.0, finger: finger)
+
+    // A pixel is less than a millimeter in each of these windows.
+    expect overhang(tab).is_near(before, 1.0)
+  }
 }

@@ -2,9 +2,9 @@
 import random
 import test_tabs { BrowserTab, css, role, wait }
 import ./helpers {
-  belly_list, entries, feed, finish_gulp, first_verdict, fit_crate, new_feast, open_game, overhang, pixel_of,
-  point_at, press_keys, report, save_after, saved_list, serve_crate, served, showing_verdict,
-  shown_warning, stage, start_over, tally, verdict,
+  belly_list, entries, feed, finish_gulp, first_verdict, fit_crate, new_feast, open_game, overhang,
+  pixel_of, point_at, press_keys, report, save_after, saved_list, serve_crate, served,
+  showing_verdict, shown_warning, stage, start_over, tally, verdict,
 }
 
 with test_tabs
