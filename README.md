@@ -93,6 +93,8 @@ The brief and its tickets left these open:
 - A first serving that fits goes down once it has been let go and has rested for half a second.
 - A drag or a held key that began before Show me stops it with its next move. The wheel with Ctrl,
   which is the browser's zoom, and a mouse's other buttons don't stop it.
+- A drag ends if the stage moves or changes size, the window is moved, or the screen is turned. The
+  meal stays as it is, and the fish still waits for it to be let go.
 - A corner that's exactly on a lip is inside. The teeth fold away, and don't count.
 - The clearance is the least distance from the outline to a lip, to the nearest tenth of a
   millimeter.
@@ -191,6 +193,8 @@ These are only tested:
   second helping and the ending, at 800×390 and 667×375.
 - That each meal's ghost is the outer outline of its stored pose, and that its picture is solid just
   where that pose is. The painted ghost and the picture's colors are read back for the amethyst.
+- **That a drag moves the meal only by what the pointer did.** Each tool is tried with a turned
+  phone, a wider window, a notice and a scroll. Touch and turning are emulated.
 - That every picture comes back after the browser restarts its graphics, with no pose lost.
 - That the controls hand the right poses to the rules that keep them. That the poses are forgotten
   on a Start over in any tab, and not when another tab only eats some other meal.

@@ -1,5 +1,7 @@
 // Playing with a mouse, a pen or fingers.
+import browser
 import icons { Icon }
+import page
 import vectors { vec2, vec3 }
 import extra/gestures { Motion }
 import extra/space
@@ -22,8 +24,25 @@ var pointers = gestures.Pointers.new()
 
 pub live is_holding = @pointers.count() > 0
 
+// Where the stage is on the glass. A pointer's place is measured from the stage, so two places can
+// be compared only if this is the same for both.
+data Footing { box: page.Rect?, window_at: (F64, F64), screen_angle: Int }
+
+fn current_footing() -> Footing {
+  Footing {
+    box: page.rect("#stage"),
+    window_at: (window.screen_x, window.screen_y),
+    screen_angle: window.screen.orientation.angle,
+  }
+}
+
+// What the drag began on. Once that has changed, the drag holds the meal but no longer moves it.
+var footing: Footing? = none
+
 pub fn press(event: PointerEvent) {
   game.stop_showing()
+  if @footing != current_footing() { release_all() }
+  @footing = current_footing()
   @pointers.press(event)
 }
 
@@ -46,6 +65,9 @@ task release_on_leaving {
 
 // `zoom` is how many pixels a millimeter covers.
 pub fn drag(event: PointerEvent, zoom: F64) {
+  if @is_holding and @footing != current_footing() { @footing = none }
+  if @footing is none { return }
+
   motion = @pointers.move(event) else return
   moved = vec2(motion.dx, -motion.dy) / zoom
   place = vec2(motion.x - event.width / 2.0, event.height / 2.0 - motion.y) / zoom

@@ -1,7 +1,7 @@
-import test_tabs { BrowserTab, css }
+import test_tabs { BrowserTab, css, wait }
 import ./helpers {
-  bad_save, first_verdict, open_game, overhang, pixel_of, point_at, stage, turn_crate_end_on,
-  verdict,
+  bad_save, first_verdict, fit_crate, open_game, overhang, pixel_of, point_at, stage,
+  turn_crate_end_on, verdict,
 }
 
 with test_tabs
@@ -88,7 +88,15 @@ fn touch_middle(tab: BrowserTab) -> (F64, F64) {
   (box.x + box.width / 2.0, box.y + box.height / 2.0)
 }
 
+fn verdict_after_drag(tab: BrowserTab) -> Text {
+  (x, y) = touch_middle(tab)
+  slide_finger_to(tab, x + 60.0, y)
+  tab.finger_up()
+  verdict(tab)
+}
+
 test "turning the phone under a finger leaves the meal in its pose, and the next drag tumbles it" {
+  set_time_limit(120s)
   tab = open_game()
   tab.resize(390, 800)
   turn_crate_end_on(tab)
@@ -100,10 +108,14 @@ test "turning the phone under a finger leaves the meal in its pose, and the next
   slide_finger_to(tab, x + 1.0, y)
   expect verdict(tab).starts_with("1 corner sticks out") and overhang(tab).is_near(before, 1.0)
 
+  // Once the camera has settled, a drag does what it would to a crate that was only turned by keys.
   tab.finger_up()
-  (next_x, next_y) = touch_middle(tab)
-  slide_finger_to(tab, next_x + 60.0, next_y)
-  expect overhang(tab) > before + 10.0
+  wait(3s)
+  after_turning = verdict_after_drag(tab)
+  expect overhang(tab) > before + 1.0
+  tab.click("Reset")
+  turn_crate_end_on(tab)
+  expect verdict_after_drag(tab) == after_turning
 }
 
 type Upset = turned | widened | notice | scrolled
@@ -146,4 +158,29 @@ test "whatever moves the stage in a drag, with any tool, a pixel moves the meal 
     // A pixel is less than a millimeter in each of these windows.
     expect overhang(tab).is_near(before, 1.0)
   }
+}
+
+test "a finger that lands after the stage has moved drags alone" {
+  tab = open_game()
+  _ = touch_middle(tab)
+  tab.resize(1200, 700)
+  (from, to) = (pixel_of(tab, 0.0, 0.0), pixel_of(tab, 40.0, 20.0))
+  wait(3s)
+  tab.finger_down(stage, from.0, from.1, finger: 2)
+  tab.finger_move(stage, to.0, to.1, finger: 2)
+  slide_finger_to(tab, 300.0, 300.0)
+  expect verdict(tab) == "6 corners stick out, the worst by 24.7 mm"
+}
+
+test "the fish still waits for a finger whose drag has ended" {
+  tab = open_game()
+  (x, y) = touch_middle(tab)
+  fit_crate(tab)
+  tab.resize(1200, 700)
+  slide_finger_to(tab, x + 30.0, y)
+  wait(1s)
+  expect verdict(tab) == "It fits! Let go."
+  tab.finger_up()
+  wait(1s)
+  expect verdict(tab) == "Down it goes…"
 }
