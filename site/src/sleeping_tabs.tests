@@ -1,0 +1,94 @@
+// Nothing from before a Start over or a clearing comes back from a tab that slept through it.
+import test_tabs { BrowserTab, open_tab }
+import ./helpers {
+  belly_list, entries, finish_gulp, new_feast, open_with_crate_eaten, save_after, serve_crate,
+  verdict,
+}
+
+with test_tabs
+
+// How the sleeper came by its crate, which has a best.
+type Past = fed_here | saved | saved_in_old_place
+
+fn open_with_crate(past: Past) -> BrowserTab {
+  if past == :fed_here { return open_with_crate_eaten() }
+  tab = open_tab("/")
+  tab.store(if past == :saved { :unsent } else { :local }, "belly", save_after([:tea_crate]))
+  tab.reload()
+  tab.set_frame_rate(1)
+  tab
+}
+
+// What another tab does meanwhile.
+type Change = clears | clears_and_feeds_sofa | clears_and_shows_crate | starts_over_and_feeds_sofa
+
+const shown_crate = `{"contents":[{"meal":"tea_crate","pose":{"up":-531},"was_shown":true}]}`
+
+fn save_left_by(change: Change) -> Text? {
+  match change {
+    :clears => none
+    :clears_and_feeds_sofa => save_after([:sofa])
+    :clears_and_shows_crate => shown_crate
+    :starts_over_and_feeds_sofa => new_feast(1, eaten: [:sofa])
+  }
+}
+
+fn entries_left_by(change: Change) -> List<Text> {
+  match change {
+    :clears => []
+    :clears_and_shows_crate => ["Tea crate shown 8.2 mm to spare no stars yet"]
+    else => ["Sofa 2.0 mm to spare Best 2.0 mm three stars"]
+  }
+}
+
+// The tab can only find how things ended, and not the steps between.
+fn sleep_through(tab: BrowserTab, change: Change, is_heard: Bool) {
+  is_cleared = change != :starts_over_and_feeds_sofa
+  if is_cleared {
+    for key in tab.stored_keys(:local) {
+      if key != "belly" { tab.store(:local, key, none, is_heard: false) }
+    }
+  }
+
+  tab.store(:unsent, "belly", save_left_by(change), is_heard: is_heard)
+  if is_cleared { tab.store(:local, "belly", none, is_heard: is_heard) }
+}
+
+test "no meal or best comes back, though the sleeper was about to feed it again" {
+  set_time_limit(120s)
+  tab = open_with_crate(each(Past.all))
+  tab.click(serve_crate)
+  expect verdict(tab).starts_with("It fits")
+  change = each(Change.all)
+  sleep_through(tab, change, is_heard: each(true, false))
+  tab.press("f")
+  finish_gulp()
+  expect entries(tab) == entries_left_by(change)
+  tab.reload()
+  expect entries(tab) == entries_left_by(change)
+}
+
+test "a sleeper that hears nothing, and feeds another meal, adds only that" {
+  set_time_limit(120s)
+  tab = open_with_crate(each(Past.all))
+  tab.click("Serve Wedge of cheese")
+  change = each(Change.all)
+  sleep_through(tab, change, is_heard: false)
+  tab.click("Show me")
+  finish_gulp()
+  expected = entries_left_by(change) + ["Wedge of cheese shown 5.3 mm to spare no stars yet"]
+  expect entries(tab) == expected
+  tab.reload()
+  expect entries(tab) == expected
+}
+
+test "after a clearing, the sleeper still puts back a new meal that's saved over" {
+  set_time_limit(120s)
+  tab = open_with_crate(each(Past.all))
+  tab.click("Serve Wedge of cheese")
+  sleep_through(tab, :clears, is_heard: each(true, false))
+  tab.click("Show me")
+  finish_gulp()
+  tab.store(:unsent, "belly", save_after([:sofa]))
+  expect belly_list(tab) == ["Sofa", "Wedge of cheese"]
+}
