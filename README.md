@@ -78,6 +78,11 @@ Another tab's feeding doesn't interrupt a second helping. Start over, in any tab
 and a second helping that's being turned becomes a first serving, in its first pose. In an earlier
 version's save, each entry that isn't marked as shown is that meal's best.
 
+Nothing from before a Start over or a clearing of the site's data comes back from another tab, even
+one that was asleep, short of the limits below. To tell a clearing from two tabs saving at once, the
+page keeps a random token in storage from the first meal on. A tab whose token has gone puts nothing
+back.
+
 If the saved belly can't be read, as when it has a best that doesn't fit or a best for an uneaten
 meal, the game goes on without it. A notice says so until it's dismissed, or a readable save takes
 the bad one's place. Dismissing it doesn't outlast a reload.
@@ -114,7 +119,11 @@ It has these limits:
   has to be open for a moment longer to do that.
 - Bests go with the belly, if the site's data is cleared or the save can't be read. An earlier
   version of the page that saves, with no tab of this one open, keeps only the first gulps.
-- A Start over within a few milliseconds of another tab's gulp may need repeating.
+- A Start over or a clearing within a few milliseconds of another tab's gulp may need repeating.
+- A clearing may not reach a tab that found the storage full, that finds the next save unreadable,
+  or that's still running an earlier version. Its meals may then be saved again, so close it first.
+- A tab that sleeps through both a Start over and a clearing learns only of the clearing, so it keeps
+  its uneaten meals' poses.
 
 ## The rules, and what's proved
 
@@ -143,10 +152,10 @@ These are proved:
   - It goes on the end, and no meal is listed twice. A refused meal or a second helping adds nothing.
   - When another tab saves over a meal, this tab repairs the belly. The repair puts back the meals
     that this tab had, and adds no other. No gulp or repair drops, changes or reorders an entry.
-  - The repair puts nothing back into a different game. But a cleared game counts as the same as one
-    that was never started over, so a cleared meal can come back (see REVIEWS.md).
-  - The page saves in only five places: a gulp, a second helping, that repair, Start over and the
-    sound button. It starts over only after a yes.
+  - The repair puts nothing back into a game that has another id, which is what Start over gives it.
+    That there's no repair after a clearing is only tested.
+  - The page saves in only six places: a gulp, a second helping, that repair, Start over, the sound
+    button and the token, which is written only under a token's key. It starts over only after a yes.
 - **No gulp or repair makes a best smaller,** and a tie keeps the earlier pose.
   - A first gulp that's offered as the player's own is its meal's best, and a shown one sets none.
     That a meal which you fit yourself is offered as your own is only tested.
@@ -211,13 +220,16 @@ These are only tested:
 - When the notice of an unreadable save shows. It's marked as an alert, but no screen reader has
   been tried.
 - That the belly's skin goes round every meal, in generated orders and poses.
-- That each of the five places that save changes just what it should, since the proofs don't
+- That each of the places that save changes just what it should, since the proofs don't
   follow a value into the browser's storage. That includes full storage, refusing a bad save, and
   carrying on from an earlier version's. The belly is in the area that outlasts a killed browser,
   though no test kills one.
 - Two tabs playing at once, and that the clearance reported is that of the pose on show. A browser
   has no lock on its storage, so a tab puts back any meal or best that another has saved over. That
   it notices the loss is tested, as is that no best is carried past a Start over.
+- **That nothing comes back from a tab that slept through a Start over or a clearing,** whether it
+  fed its meal, loaded it or had it from an earlier version's save, and whether it hears of the change
+  or finds it by feeding. A script freezes a real tab, and makes two real tabs save over each other.
 - That a meal slides in straight, and that each stored pose has over a millimeter to spare.
 - The controls, the wait before a gulp, and that a meal which fits does go down. Show me is played
   for all twelve.
@@ -232,6 +244,7 @@ No test hears how a note sounds.
   on show and the kept poses, with no vars or views.
 - `site/src/art/` draws on a 2D canvas, in millimeters.
 - `site/src/game.stet` has the state of play, and the files beside it have the controls and views.
+- `site/src/sighting.stet` tells whether the site's data has been cleared since a tab last looked.
 - `site/src/app.stet` has the claims about every handler.
 - `test/` has scripts that do to Chromium what a page test can't, such as restarting its graphics.
 - `saved/` is Stet's record of what the page saves. A saved pose has to go on fitting, so a change

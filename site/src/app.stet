@@ -13,6 +13,7 @@ import ./rules/belly { Belly }
 import ./rules/score
 import ./rules/serving { Serving }
 import ./save_notices { SaveNotices }
+import ./sighting
 import ./sound { SoundButton, Speaker, WebAudio }
 import ./stage { Stage }
 import ./verdict { Verdict }
@@ -36,6 +37,9 @@ claim before Serving.begin_gulp(shown) {
 claim never uses Belly.swallow except [game.offer]
 claim never uses Belly.swallow_again except [game.offer_again, Belly.recover]
 
+// Only one function puts anything back into a belly.
+claim never uses Belly.recover except [game.recover_meals]
+
 // Only one function starts Show me. That only its button calls that one is tested.
 claim never uses Serving.begin_showing except [game.show_answer]
 
@@ -45,6 +49,7 @@ claim never uses Storage.set except [
   game.offer_again,
   game.recover_meals,
   game.empty_belly,
+  sighting.find_or_leave_token,
   sound.toggle,
 ]
 

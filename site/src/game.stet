@@ -7,12 +7,13 @@ import ./rules/meals { Meal, stored_pose }
 import ./rules/pose { Pose, Vec2, Vec3 }
 import ./rules/score
 import ./rules/serving { Kept, Serving }
+import ./sighting { Sighting }
 
 const showing_milliseconds = 1600.0
 const gulp_milliseconds = 2400.0
 
 // Earlier versions of the page saved here. It's only read, and stands in until the first save.
-live old_save = storage.slot("belly", Belly())
+live old_save = storage.slot("belly", Belly(), on.outside_change: catch_up())
 
 // Only this area outlasts a browser that's killed.
 live saved = storage.slot("belly", @old_save.value, area: :unsent, on.outside_change: catch_up())
@@ -32,7 +33,7 @@ task watch_for_new_save {
 }
 
 // The belly as it was after this tab last changed it, or heard from another.
-var last_seen = @eaten
+var last_seen = Sighting(@eaten)
 
 var on_show = first_serving(@eaten)
 pub live meal = @on_show.meal
@@ -171,6 +172,7 @@ fn offer(item: Swallowed) -> Bool {
   proved require if @on_show.phase == :aiming { item.was_shown == @counts_as_shown }
   claim if result { item.meal.fits(item.pose) }
 
+  read_saves()
   @saved.change(it => it.swallow(item))
 }
 
@@ -181,7 +183,11 @@ pub fn feed() {
 
   earlier = @last_seen
   outcome = offer_again(shown.meal, shown.held)
-  if outcome == :refused { return serve(@meal) }
+  if outcome == :refused {
+    note_changes_since(earlier)
+    return serve(@meal)
+  }
+
   shown.begin_gulp()
   @on_show = shown
   @has_set_best = outcome == :new_best
@@ -194,8 +200,10 @@ fn offer_again(fed: Meal, pose: Pose) -> Outcome {
   proved require fed == @on_show.meal and @on_show.kept(fed) == Kept { pose, was_shown: false }
   claim if result != :refused { fed.fits(pose) }
 
-  // This tab may not have heard yet of a Start over, which ends the second helping.
-  earlier = @last_seen
+  // This tab may not have heard yet of a clearing or a Start over, which ends the second helping.
+  (earlier, was_cleared) = (@last_seen.belly, @last_seen.was_cleared())
+  read_saves()
+  if was_cleared { return :refused }
   @saved.change(it => {
     if it.was_started_over_since(earlier) { Outcome.refused } else { it.swallow_again(fed, pose) }
   })
@@ -221,27 +229,42 @@ pub fn empty_belly() {
 
 // Starting over, in this tab or another, puts every meal back to its first pose. Otherwise a pose
 // is kept until its meal goes down or leaves the belly, though no gulp interrupts a second helping.
-fn note_changes_since(earlier: Belly) {
+fn note_changes_since(sighting: Sighting) {
+  (earlier, was_cleared) = (sighting.belly, sighting.was_cleared())
   if @eaten.was_started_over_since(earlier) { @on_show.forget_poses() }
   for other in Meal.all {
     is_out = @is_second_helping and other == @meal
     has_new_best = @eaten.best_pose(other) != earlier.best_pose(other)
-    if @eaten.has(other) != earlier.has(other) or (has_new_best and not is_out) {
-      @on_show.forget_pose(other)
-    }
+    has_come_or_gone =
+      @eaten.has(other) != earlier.has(other) or (was_cleared and earlier.has(other))
+    if has_come_or_gone or (has_new_best and not is_out) { @on_show.forget_pose(other) }
   }
 
-  @last_seen = @eaten
+  @last_seen = Sighting(@eaten)
+}
+
+// A tab hears of the two saves one at a time, and of neither while it sleeps. A stale one could
+// bring back a belly that has been cleared.
+fn read_saves() {
+  @old_save.read_again()
+  @saved.read_again()
 }
 
 // Storage has no lock, so a tab that saves at the same moment as another overwrites its meal or
 // best.
-fn recover_meals(earlier: Belly) { @saved.change(it => it.recover(earlier)) }
+fn recover_meals(earlier: Sighting) {
+  if not earlier.was_cleared() { @saved.change(it => it.recover(earlier.belly)) }
+}
 
 // Another tab has fed the fish or emptied it, which may leave this one holding the wrong meal.
 fn catch_up() {
+  read_saves()
+
   // If the save has gone altogether, the player has cleared the site's data.
-  if @saved.found is not none and @eaten.has_losses_since(@last_seen) { recover_meals(@last_seen) }
+  if @saved.found is not none and @eaten.has_losses_since(@last_seen.belly) {
+    recover_meals(@last_seen)
+  }
+
   note_changes_since(@last_seen)
 
   if @is_second_helping { return }

@@ -41,15 +41,16 @@ fn entries_left_by(change: Change) -> List<Text> {
   }
 }
 
+fn clear_all_but_the_saves(tab: BrowserTab) {
+  for key in tab.stored_keys(:local) {
+    if key != "belly" { tab.store(:local, key, none, is_heard: false) }
+  }
+}
+
 // The tab can only find how things ended, and not the steps between.
 fn sleep_through(tab: BrowserTab, change: Change, is_heard: Bool) {
   is_cleared = change != :starts_over_and_feeds_sofa
-  if is_cleared {
-    for key in tab.stored_keys(:local) {
-      if key != "belly" { tab.store(:local, key, none, is_heard: false) }
-    }
-  }
-
+  if is_cleared { clear_all_but_the_saves(tab) }
   tab.store(:unsent, "belly", save_left_by(change), is_heard: is_heard)
   if is_cleared { tab.store(:local, "belly", none, is_heard: is_heard) }
 }
@@ -90,5 +91,16 @@ test "after a clearing, the sleeper still puts back a new meal that's saved over
   tab.click("Show me")
   finish_gulp()
   tab.store(:unsent, "belly", save_after([:sofa]))
+  expect belly_list(tab) == ["Sofa", "Wedge of cheese"]
+}
+
+test "a sleeper that hears first of the old save's clearing doesn't bring back the new one" {
+  tab = open_with_crate(:saved_in_old_place)
+  tab.store(:unsent, "belly", save_after([:tea_crate, :anchor]))
+  clear_all_but_the_saves(tab)
+  tab.store(:unsent, "belly", save_after([:sofa]), is_heard: false)
+  tab.store(:local, "belly", none)
+  tab.click("Show me")
+  finish_gulp()
   expect belly_list(tab) == ["Sofa", "Wedge of cheese"]
 }
