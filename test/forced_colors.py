@@ -47,5 +47,42 @@ class ForcedColors(BrowserTest):
                 self.assertGreaterEqual(sound["contrast"], 3)
                 tab.click("Sound")
 
+    def assert_every_button_shows(self, tab):
+        tab.call("DOM.enable")
+        tab.call("CSS.enable")
+        root = tab.call("DOM.getDocument")["root"]["nodeId"]
+        nodes = tab.call("DOM.querySelectorAll", nodeId=root, selector="button")["nodeIds"]
+        for states in [["hover"], []]:
+            for node in nodes:
+                tab.call("CSS.forcePseudoState", nodeId=node, forcedPseudoClasses=states)
+            for theme in ["light", "dark"]:
+                self.force_colors(tab, theme)
+                buttons = self.buttons(tab)
+                self.assertTrue(buttons)
+
+                # WCAG asks for 3, except of a disabled button, which is meant to be faint.
+                faint = [it for it in buttons if it["contrast"] < (2 if it["isDisabled"] else 3)]
+                self.assertEqual(faint, [], (theme, states))
+
+    def test_every_button_shows_on_every_screen_pressed_or_not(self):
+        tab = self.browser.open_game(1280, 1000)
+        self.assert_every_button_shows(tab)
+        tab.feed_by_show_me("Sofa")
+        self.assert_every_button_shows(tab)
+        for labels in [
+            ["Try again", "Sound", "Spin", "Hint"],
+            ["Done", "Nudge", "Start over"],
+            ["Cancel", "How to play"],
+        ]:
+            for label in labels:
+                tab.click(label)
+            self.assert_every_button_shows(tab)
+
+        # A save that can't be read brings up a notice, which has a button.
+        tab.run("Object.keys(localStorage).filter(key => key.endsWith('belly')).forEach(key => localStorage[key] = '?')")
+        tab.load()
+        self.assertIn("Dismiss", tab.texts("button"))
+        self.assert_every_button_shows(tab)
+
 
 unittest.main()
