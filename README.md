@@ -216,6 +216,7 @@ These are only tested:
   has been tried.
 - That a second helping waits for Feed, that its narrowest gap is marked, and that the side view
   shows it once. That a report says "New best" at the right times.
+- That every button can be seen with forced colors, light or dark, pressed or not. They're emulated.
 - That the stars have words for a screen reader, though none has been tried.
 - When the notice of an unreadable save shows. It's marked as an alert, but no screen reader has
   been tried.

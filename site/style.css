@@ -40,7 +40,10 @@ main > header {
   border-bottom: var(--hairline);
 }
 
-main > header > button:not(:hover) { background: none }
+/* With forced colors, a pressed button's icon shows only on the look's own background. */
+@media (forced-colors: none) {
+  main > header > button:not(:hover) { background: none }
+}
 
 h1 { margin: 0 auto 0 0; font-size: 1.35rem; font-weight: 400 }
 h1 em { color: var(--glow); font-size: 1.3em; font-weight: 700 }
