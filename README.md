@@ -114,16 +114,21 @@ The brief and its tickets left these open:
 
 It has these limits:
 - When a save fails, there's a notice and no more. If another tab then saves, this one plays on by
-  itself and saves nothing further, so a reload loses its unsaved meals and bests.
+  itself and saves nothing further, so a reload loses its unsaved meals and bests. A tab that has
+  stopped saving gives no further notice.
 - If two tabs save at the same moment, the one whose meal or best was saved over puts it back. It
   has to be open for a moment longer to do that.
 - Bests go with the belly, if the site's data is cleared or the save can't be read. An earlier
   version of the page that saves, with no tab of this one open, keeps only the first gulps.
+- An earlier version's save stands in for an unreadable one, even if it's from before a Start over.
+  A tab that's still running such a version may lose its meals, with no notice.
 - A Start over or a clearing within a few milliseconds of another tab's gulp may need repeating.
 - A clearing may not reach a tab that found the storage full, that finds the next save unreadable,
   or that's still running an earlier version. Its meals may then be saved again, so close it first.
-- A tab that sleeps through both a Start over and a clearing learns only of the clearing, so it keeps
-  its uneaten meals' poses.
+- A tab that sleeps through both a Start over and a clearing learns only of the clearing, so it
+  keeps its uneaten meals' poses.
+- The letter keys need a keyboard layout with Latin letters.
+- The arrows tumble the meal even when the belly's list has the focus. Page Down scrolls the list.
 
 ## The rules, and what's proved
 
@@ -229,8 +234,8 @@ These are only tested:
   has no lock on its storage, so a tab puts back any meal or best that another has saved over. That
   it notices the loss is tested, as is that no best is carried past a Start over.
 - **That nothing comes back from a tab that slept through a Start over or a clearing,** whether it
-  fed its meal, loaded it or had it from an earlier version's save, and whether it hears of the change
-  or finds it by feeding. A script freezes a real tab, and makes two real tabs save over each other.
+  fed its meal, loaded it or had it from an earlier version's save, and whether it hears of the
+  change or finds it by feeding. A script freezes a real tab, and makes two save over each other.
 - That a meal slides in straight, and that each stored pose has over a millimeter to spare.
 - The controls, the wait before a gulp, and that a meal which fits does go down. Show me is played
   for all twelve.
