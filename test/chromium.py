@@ -18,8 +18,7 @@ import unittest
 PATIENCE = 60
 
 ARROWS = {"up": "ArrowUp", "right": "ArrowRight"}
-TURN_CRATE_END_ON = ["up"] * 7 + ["right"] * 10
-FIT_CRATE = TURN_CRATE_END_ON + ["s"] * 2
+FIT_CRATE = ["up"] * 7 + ["right"] * 10 + ["s"] * 2
 
 
 class QuietHandler(http.server.SimpleHTTPRequestHandler):
@@ -92,7 +91,8 @@ class Browser:
 
     def open_game(self, width=1280, height=800):
         target = self.call("Target.createTarget", url="about:blank", newWindow=True)["targetId"]
-        tab = Tab(self, self.call("Target.attachToTarget", targetId=target, flatten=True)["sessionId"])
+        session = self.call("Target.attachToTarget", targetId=target, flatten=True)["sessionId"]
+        tab = Tab(self, session)
         tab.resize(width, height)
         tab.load()
         return tab
@@ -107,7 +107,9 @@ class Tab:
         return self.browser.call(method, self.session, **params)
 
     def run(self, script):
-        answer = self.call("Runtime.evaluate", expression=script, awaitPromise=True, returnByValue=True)
+        answer = self.call(
+            "Runtime.evaluate", expression=script, awaitPromise=True, returnByValue=True
+        )
         assert "exceptionDetails" not in answer, answer
         return answer["result"].get("value")
 
@@ -132,8 +134,12 @@ class Tab:
         )
         self.settle()
 
+    def set_media(self, features):
+        listed = [{"name": name, "value": value} for name, value in features.items()]
+        self.call("Emulation.setEmulatedMedia", features=listed)
+
     def texts(self, selector):
-        return self.run(f"[...document.querySelectorAll({json.dumps(selector)})].map(it => it.innerText)")
+        return self.run(f"[...document.querySelectorAll({selector!r})].map(it => it.innerText)")
 
     def verdict(self):
         return self.texts(".verdict")[0]

@@ -29,8 +29,7 @@ CONTRAST_IN_EACH_BUTTON = """async png => {
 
 class ForcedColors(BrowserTest):
     def force_colors(self, tab, theme):
-        features = {"forced-colors": "active", "prefers-color-scheme": theme}
-        tab.call("Emulation.setEmulatedMedia", features=[{"name": name, "value": value} for name, value in features.items()])
+        tab.set_media({"forced-colors": "active", "prefers-color-scheme": theme})
 
     def buttons(self, tab):
         tab.settle()
@@ -79,7 +78,7 @@ class ForcedColors(BrowserTest):
             self.assert_every_button_shows(tab)
 
         # A save that can't be read brings up a notice, which has a button.
-        tab.run("Object.keys(localStorage).filter(key => key.endsWith('belly')).forEach(key => localStorage[key] = '?')")
+        tab.run("localStorage[Object.keys(localStorage).find(key => key.endsWith('belly'))] = '?'")
         tab.load()
         self.assertIn("Dismiss", tab.texts("button"))
         self.assert_every_button_shows(tab)

@@ -19,7 +19,7 @@ PAINT_ON_EACH_CANVAS = """[...document.querySelectorAll('canvas')].map(canvas =>
 class GraphicsRestart(BrowserTest):
     def open_still_game(self, width, height):
         tab = self.browser.open_game(width, height)
-        tab.call("Emulation.setEmulatedMedia", features=[{"name": "prefers-reduced-motion", "value": "reduce"}])
+        tab.set_media({"prefers-reduced-motion": "reduce"})
         return tab
 
     def pictures_at_rest(self, tab):
