@@ -157,8 +157,8 @@ These are proved:
   - It goes on the end, and no meal is listed twice. A refused meal or a second helping adds nothing.
   - When another tab saves over a meal, this tab repairs the belly. The repair puts back the meals
     that this tab had, and adds no other. No gulp or repair drops, changes or reorders an entry.
-  - The repair puts nothing back into a game that has another id, which is what Start over gives it.
-    That there's no repair after a clearing is only tested.
+  - The repair puts nothing back into a game that has another id. That Start over gives it a new
+    one, and that there's no repair after a clearing, are only tested.
   - The page saves in only six places: a gulp, a second helping, that repair, Start over, the sound
     button and the token, which is written only under a token's key. It starts over only after a yes.
 - **No gulp or repair makes a best smaller,** and a tie keeps the earlier pose.

@@ -343,6 +343,7 @@ test "in any play, a meal says that it counts as shown just when it would go dow
   tab.set_frame_rate(4)
   var is_helped = false
   for round in 0..8 {
+    // Taking over is three times as likely as each other step.
     match Step.all[max(dice.below(9) - 2, 0)] {
       :take_over => {
         take_over(tab, dice.below(3))
