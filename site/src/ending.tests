@@ -1,7 +1,7 @@
 import test_tabs { css, wait }
 import ./helpers {
-  belly_list, first_verdict, fit_crate, open_after, open_game, point_at, save_after, served,
-  verdict,
+  belly_list, entries, first_verdict, fit_crate, open_after, open_game, point_at, save_after,
+  served, verdict,
 }
 import ./rules/meals { Meal }
 
@@ -19,6 +19,25 @@ test "the last meal leads to the ending, which sums up the feast" {
   expect tab.texts(css(".ending dd")) == ["3.68 liters", "11 of 12", "33 of 36 stars", "1.2 mm"]
   tab.reload()
   expect served(tab) == "Full." and belly_list(tab).size == 12
+}
+
+// Raised by 2.33 mm, the crate has 1.157 mm to spare, and raised by 2.23 mm it has 1.249.
+test "the tightest meal is found by a finer measure than the tenths that are listed" {
+  set_time_limit(120s)
+  (up, tightest) = each((233, "Tea crate"), (223, "Grand piano"))
+  crate = `{"meal":"tea_crate","pose":{"up":` + "{up}" + `}},`
+  tab = open_game()
+  tab.store(
+    :unsent,
+    "belly",
+    save_after(Meal.all[1..]).replace(`"contents":[`, `"contents":[` + crate),
+  )
+  tab.reload()
+  for title in ["Tea crate", "Grand piano"] {
+    expect entries(tab).any(entry => entry.starts_with("{title} 1.2 mm to spare"))
+  }
+
+  expect tab.texts(css(".ending dt")).last() == "Tightest: {tightest}"
 }
 
 test "starting over asks first, and empties the belly for good" {

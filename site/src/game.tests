@@ -1,8 +1,8 @@
 import random
 import test_tabs { css, role, wait }
 import ./helpers {
-  belly_list, first_verdict, fit_crate, open_after, open_game, pixel_of, point_at, press_times,
-  save_after, saved_list, served, stage, turn_crate_end_on, verdict,
+  belly_list, entries, first_verdict, fit_crate, open_after, open_game, pixel_of, point_at,
+  press_times, save_after, saved_list, served, stage, turn_crate_end_on, verdict,
 }
 
 with test_tabs
@@ -141,6 +141,25 @@ test "two tabs that fit the same meal at the same time add it once" {
   wait(1s)
   expect belly_list(first) == ["Tea crate"] and belly_list(second) == ["Tea crate"]
   expect [served(first), served(second)].sorted() == ["Tea crate", "Wedge of cheese"]
+}
+
+test "Show me is called off when another tab eats its meal, and doesn't go on to the next" {
+  set_time_limit(120s)
+  (first, second) = (open_game(), open_game())
+  for tab in [first, second] { tab.set_frame_rate(2) }
+  turn_crate_end_on(second)
+  second.press("s")
+  first.click("Show me")
+  second.press("s")
+  for time in [1s, 5s] {
+    wait(time)
+    expect served(first) == "Wedge of cheese"
+    expect verdict(first) == "9 corners stick out, the worst by 45.3 mm"
+  }
+
+  for tab in [first, second] {
+    expect entries(tab) == ["Tea crate 0.5 mm to spare Best 0.5 mm one star"]
+  }
 }
 
 test "a meal stays in the belly when another tab saves its own at the same moment" {

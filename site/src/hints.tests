@@ -1,7 +1,7 @@
 import test_tabs { BrowserTab, TestColor, css, wait }
 import vectors { vec2, vec3 }
 import ./helpers {
-  belly_list, color_at, first_verdict, fit_crate, hint_picture, open_game, saved_list,
+  belly_list, color_at, first_verdict, fit_crate, hint_picture, open_game, saved_list, start_over,
   turn_crate_end_on, verdict,
 }
 import ./plain_geometry { beyond, hull_of, place_of }
@@ -94,6 +94,28 @@ test "the picture stays through Show me, and goes with the ghost as the meal goe
   expect tab.count(hint_picture) == 1
   wait(3s)
   expect verdict(tab) == "Down it goes…" and tab.count(hint_picture) == 0
+}
+
+fn is_pressed(tab: BrowserTab, label: Str) -> Bool {
+  tab.attribute(label, "aria-pressed") == "true"
+}
+
+test "each serving begins with the hint off, and the tool stays as it is until a reload" {
+  set_time_limit(120s)
+  tab = open_game()
+  tab.set_frame_rate(2)
+  for label in ["Nudge", "Hint", "Show me"] { tab.click(label) }
+  wait(7s)
+  tab.click("Try again")
+  expect not is_pressed(tab, "Hint") and is_pressed(tab, "Nudge")
+  expect tab.texts(css(".advice")) == ["Make all the room you can, then press Feed."]
+
+  tab.click("Hint")
+  expect is_pressed(tab, "Hint")
+  start_over(tab)
+  expect not is_pressed(tab, "Hint") and is_pressed(tab, "Nudge")
+  tab.reload()
+  expect is_pressed(tab, "Tumble") and not is_pressed(tab, "Nudge")
 }
 
 test "Show me feeds the stored pose, even if F is pressed meanwhile, and the list says so" {

@@ -1,5 +1,8 @@
-import test_tabs
-import ./helpers { first_verdict, open_game, verdict }
+import test_tabs { css }
+import ./helpers {
+  finish_gulp, first_verdict, open_game, open_with_crate_eaten, press_keys, press_times, report,
+  verdict,
+}
 
 with test_tabs
 
@@ -27,4 +30,29 @@ test "a key that's held down keeps moving the meal" {
   for _ in 0..5 { tab.key_repeat("right") }
   tab.key_up("right")
   expect verdict(tab) == "6 corners stick out, the worst by 29.9 mm"
+}
+
+test "a meal can be nudged only so far, and comes straight back from there" {
+  tab = open_game()
+  for times in [40, 5] {
+    press_times(tab, "d", times)
+    expect verdict(tab) == "6 corners stick out, the worst by 110.1 mm"
+  }
+
+  tab.press("a")
+  expect verdict(tab) == "6 corners stick out, the worst by 108.3 mm"
+}
+
+test "F feeds a second helping even with Shift held, and is the last of eleven keys in the help" {
+  set_time_limit(120s)
+  tab = open_with_crate_eaten()
+  tab.click("Try again")
+  press_keys(tab, "up shift+f")
+  expect verdict(tab) == "Down it goes…"
+  finish_gulp()
+  expect report(tab)[..2] == ["Narrowest clearance: 2.8 mm", "New best"]
+
+  tab.click("How to play")
+  (labels, keys) = (tab.texts(css(".shortcuts dt")), tab.texts(css(".shortcuts dd")))
+  expect labels.size == 11 and labels[10] == "Feed a second helping" and keys[10] == "F"
 }

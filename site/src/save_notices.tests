@@ -86,6 +86,14 @@ test "the notice follows another tab's saves, and dismissing it doesn't hide the
   expect has_notice(tab)
 }
 
+test "a notice that's dismissed is back after a reload, and the bad save is left as it was" {
+  tab = open_with(bad_save)
+  tab.click("Dismiss")
+  expect not has_notice(tab)
+  tab.reload()
+  expect has_notice(tab) and tab.stored(:unsent, "belly") == bad_save
+}
+
 test "the keys still move the meal once the notice is dismissed" {
   tab = open_with(bad_save)
   tab.press_in("Dismiss", "enter")

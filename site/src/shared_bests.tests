@@ -40,6 +40,16 @@ test "another tab's best is shared, and doesn't interrupt a second helping" {
   for tab in [first, second, open_another()] { expect entries(tab) == with_two_stars }
 }
 
+test "a first gulp's report keeps its clearance when another tab beats its best" {
+  set_time_limit(120s)
+  (first, second) = (open_with_crate_eaten(), open_another())
+  expect report(first)[..2] == ["Narrowest clearance: 0.5 mm", "New best"]
+  second.click(serve_crate)
+  press_keys(second, "up f")
+  wait(1s)
+  expect report(first)[..2] == ["Narrowest clearance: 0.5 mm", "Your best is 2.8 mm"]
+}
+
 test "the larger best wins when two tabs feed at the same moment, whichever saves last" {
   set_time_limit(120s)
   (first, second) = open_two_helpings()
