@@ -9,9 +9,11 @@ import ./help { Help }
 import ./hints { Advice, HintButtons, HintPicture }
 import ./keys
 import ./menu { Menu }
+import ./other_tabs
 import ./rules/belly { Belly }
 import ./rules/score
 import ./rules/serving { Serving }
+import ./save
 import ./save_notices { SaveNotices }
 import ./sighting
 import ./sound { SoundButton, Speaker, WebAudio }
@@ -23,6 +25,7 @@ with Speaker = WebAudio {}
 
 // The belly is never emptied without the player's yes.
 claim before game.empty_belly() { dialog.confirm returned true }
+claim never uses save.begin_new_feast except [game.empty_belly]
 
 // A gulp begins only once the belly has taken the meal on show, in the pose on show.
 claim before Serving.begin_gulp(shown) {
@@ -38,7 +41,7 @@ claim never uses Belly.swallow except [game.offer]
 claim never uses Belly.swallow_again except [game.offer_again, Belly.recover]
 
 // Only one function puts anything back into a belly.
-claim never uses Belly.recover except [game.recover_meals]
+claim never uses Belly.recover except [other_tabs.repair_if_saved_over]
 
 // Only one function starts Show me. That only its button calls that one is tested.
 claim never uses Serving.begin_showing except [game.show_answer]
@@ -47,7 +50,7 @@ claim never uses Serving.begin_showing except [game.show_answer]
 claim never uses Storage.set except [
   game.offer,
   game.offer_again,
-  game.recover_meals,
+  other_tabs.repair_if_saved_over,
   game.empty_belly,
   sighting.find_or_leave_token,
   sound.toggle,

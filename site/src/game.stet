@@ -1,39 +1,18 @@
-// The state of play.
-import page
-import storage
+// The state of play: the meal on show, and what the player can do with it. save.stet keeps the
+// belly, and other_tabs.stet deals with changes that are made to it elsewhere.
+import ./other_tabs
 import ./rules/belly { Belly, Outcome, Swallowed }
 import ./rules/fit
 import ./rules/meals { Meal, stored_pose }
 import ./rules/pose { Pose, Vec2, Vec3 }
 import ./rules/score
 import ./rules/serving { Kept, Serving }
-import ./sighting { Sighting }
+import ./save
 
 const showing_milliseconds = 1600.0
 const gulp_milliseconds = 2400.0
 
-// Earlier versions of the page saved here. It's only read, and stands in until the first save.
-live old_save = storage.slot("belly", Belly(), on.outside_change: catch_up())
-
-// Only this area outlasts a browser that's killed.
-live saved = storage.slot("belly", @old_save.value, area: :unsent, on.outside_change: catch_up())
-pub live eaten = @saved.value
-
-// Whether the old save has been replaced. A slot's `found` also holds what it has failed to save.
-var has_new_save = @saved.found is not none
-
-pub live is_save_unreadable =
-  @saved.is_unreadable or (@old_save.is_unreadable and not @has_new_save)
-
-task watch_for_new_save {
-  run while not @saved.has_failed
-  restart on @saved.found
-
-  @has_new_save = @saved.found is not none
-}
-
-// The belly as it was after this tab last changed it, or heard from another.
-var last_seen = Sighting(@eaten)
+pub live eaten = save.eaten
 
 var on_show = first_serving(@eaten)
 pub live meal = @on_show.meal
@@ -64,19 +43,15 @@ pub live can_feed = @is_fitting and @is_second_helping
 // Whether the meal on show is listed in the belly, but isn't at rest there.
 pub live is_out_of_belly = @phase == :gulping or @is_holding_second
 
-// How the belly lists the meal on show.
-live entry = @eaten.contents.first_where(item => item.meal == @meal)
+// Whether the belly's entry for the meal on show has the pose on show.
+pub live is_listed_as_held = @eaten.contents.first_where(item => item.meal == @meal)?.pose == @held
 
 pub live best = @eaten.best(@meal)
 
 // Whatever other tabs do, a first gulp is listed in the pose on show, and the best that's reported
 // with a second helping is at least its clearance.
 tested claim if @phase is :gulping | :reporting {
-  if @is_second_helping {
-    @best is some(room) and room >= @clearance
-  } else {
-    @entry?.pose == @held
-  }
+  if @is_second_helping { @best is some(room) and room >= @clearance } else { @is_listed_as_held }
 }
 
 // The best that the latest gulp set is new until another tab beats it.
@@ -99,6 +74,10 @@ pub fn turn(radians: Vec3) { move_to(@held.turned(radians)) }
 pub fn nudge(millimeters: Vec2) { move_to(@held.nudged(millimeters)) }
 
 pub fn reset_pose() { @on_show.reset(@eaten) }
+
+pub fn forget_pose(outdated: Meal) { @on_show.forget_pose(outdated) }
+
+pub fn forget_poses() { @on_show.forget_poses() }
 
 pub fn toggle_hint() { @has_hint = not @has_hint }
 
@@ -147,14 +126,15 @@ pub fn pick(wanted: Meal) {
 pub fn swallow() {
   // Saving may run `catch_up`, so this holds on to the meal that's offered.
   var shown = @on_show
-  earlier = @last_seen
+  earlier = other_tabs.last_seen
   was_shown = shown.phase != :aiming or @counts_as_shown
   item = Swallowed { meal: shown.meal, pose: shown.held, was_shown }
   if offer(item) {
     shown.begin_gulp()
     @on_show = shown
     @has_set_best = not item.was_shown
-    note_changes_since(earlier)
+    other_tabs.forget_outdated_poses(earlier)
+    other_tabs.mark_belly_as_seen()
   } else {
     serve(@meal)
   }
@@ -172,8 +152,8 @@ fn offer(item: Swallowed) -> Bool {
   proved require if @on_show.phase == :aiming { item.was_shown == @counts_as_shown }
   claim if result { item.meal.fits(item.pose) }
 
-  read_saves()
-  @saved.change(it => it.swallow(item))
+  save.read_again()
+  save.add_meal(item)
 }
 
 // Sends a second helping down. As in `swallow`, what it earns is saved first.
@@ -181,17 +161,19 @@ pub fn feed() {
   var shown = @on_show
   if not @can_feed { return }
 
-  earlier = @last_seen
+  earlier = other_tabs.last_seen
   outcome = offer_again(shown.meal, shown.held)
   if outcome == :refused {
-    note_changes_since(earlier)
+    other_tabs.forget_outdated_poses(earlier)
+    other_tabs.mark_belly_as_seen()
     return serve(@meal)
   }
 
   shown.begin_gulp()
   @on_show = shown
   @has_set_best = outcome == :new_best
-  note_changes_since(earlier)
+  other_tabs.forget_outdated_poses(earlier)
+  other_tabs.mark_belly_as_seen()
 }
 
 fn offer_again(fed: Meal, pose: Pose) -> Outcome {
@@ -201,12 +183,9 @@ fn offer_again(fed: Meal, pose: Pose) -> Outcome {
   claim if result != :refused { fed.fits(pose) }
 
   // This tab may not have heard yet of a clearing or a Start over, which ends the second helping.
-  (earlier, was_cleared) = (@last_seen.belly, @last_seen.was_cleared())
-  read_saves()
-  if was_cleared { return :refused }
-  @saved.change(it => {
-    if it.was_started_over_since(earlier) { Outcome.refused } else { it.swallow_again(fed, pose) }
-  })
+  earlier = other_tabs.last_seen
+  save.read_again()
+  if earlier.fate(@eaten) == :goes_on { save.add_second_helping(fed, pose) } else { :refused }
 }
 
 task slide_down {
@@ -222,57 +201,8 @@ task slide_down {
 }
 
 pub fn empty_belly() {
-  @saved.set(Belly(feast_id: page.uuid()))
-  note_changes_since(@last_seen)
+  save.begin_new_feast()
+  other_tabs.forget_outdated_poses(other_tabs.last_seen)
+  other_tabs.mark_belly_as_seen()
   serve(:tea_crate)
-}
-
-// Starting over, in this tab or another, puts every meal back to its first pose. Otherwise a pose
-// is kept until its meal goes down or leaves the belly, though no gulp interrupts a second helping.
-fn note_changes_since(sighting: Sighting) {
-  (earlier, was_cleared) = (sighting.belly, sighting.was_cleared())
-  if @eaten.was_started_over_since(earlier) { @on_show.forget_poses() }
-  for other in Meal.all {
-    is_out = @is_second_helping and other == @meal
-    has_new_best = @eaten.best_pose(other) != earlier.best_pose(other)
-    has_come_or_gone =
-      @eaten.has(other) != earlier.has(other) or (was_cleared and earlier.has(other))
-    if has_come_or_gone or (has_new_best and not is_out) { @on_show.forget_pose(other) }
-  }
-
-  @last_seen = Sighting(@eaten)
-}
-
-// A tab hears of the two saves one at a time, and of neither while it sleeps. A stale one could
-// bring back a belly that has been cleared.
-fn read_saves() {
-  @old_save.read_again()
-  @saved.read_again()
-}
-
-// Storage has no lock, so a tab that saves at the same moment as another overwrites its meal or
-// best.
-fn recover_meals(earlier: Sighting) {
-  if not earlier.was_cleared() { @saved.change(it => it.recover(earlier.belly)) }
-}
-
-// Another tab has fed the fish or emptied it, which may leave this one holding the wrong meal.
-fn catch_up() {
-  read_saves()
-
-  // If the save has gone altogether, the player has cleared the site's data.
-  if @saved.found is not none and @eaten.has_losses_since(@last_seen.belly) {
-    recover_meals(@last_seen)
-  }
-
-  note_changes_since(@last_seen)
-
-  if @is_second_helping { return }
-  is_stale = match @phase {
-    :aiming | :showing => @eaten.has(@meal)
-    :gulping | :reporting => @entry?.pose != @held
-    :full => true
-  }
-
-  if is_stale { serve(@meal) }
 }

@@ -1,10 +1,10 @@
 // Tells the player of any trouble with the saved belly.
 import notices { Notices }
-import ./game
+import ./save
 
 pub view SaveNotices() {
   <div class="save-notices">
-    if game.is_save_unreadable { <UnreadableNotice/> }
+    if save.is_unreadable { <UnreadableNotice/> }
     // Stet's own notices, as of a failed save, would otherwise float over the stage.
     <Notices/>
     <Notices status/>
