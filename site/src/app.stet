@@ -28,10 +28,10 @@ claim before game.empty_belly() { dialog.confirm returned true }
 claim never uses save.begin_new_feast except [game.empty_belly]
 
 // A gulp begins only once the belly has taken the meal on show, in the pose on show.
-claim before Serving.begin_gulp(shown) {
-  any Belly.swallow(_, item) returned true { item.meal == shown.meal and item.pose == shown.held }
+claim before Serving.begin_gulp(fed) {
+  any Belly.swallow(_, item) returned true { item.meal == fed.meal and item.pose == fed.held }
     or any Belly.swallow_again(_, meal, held) returned outcome {
-      outcome != :refused and meal == shown.meal and held == shown.held
+      outcome != :refused and meal == fed.meal and held == fed.held
     }
 }
 

@@ -8,13 +8,14 @@ import ./rules/pose { Pose, Vec2, Vec3 }
 import ./rules/score
 import ./rules/serving { Kept, Serving }
 import ./save
+import ./sighting { Sighting }
 
 const showing_milliseconds = 1600.0
 const gulp_milliseconds = 2400.0
 
 pub live eaten = save.eaten
 
-var on_show = first_serving(@eaten)
+var on_show = opening_scene(@eaten)
 pub live meal = @on_show.meal
 pub live held = @on_show.held
 pub live phase = @on_show.phase
@@ -58,10 +59,11 @@ tested claim if @phase is :gulping | :reporting {
 var has_set_best = false
 pub live is_new_best = @has_set_best and @eaten.best_pose(@meal) == @held
 
-fn first_serving(eaten: Belly) -> Serving {
-  var first = Serving(eaten.next_uneaten(:tea_crate) else Meal.tea_crate)
-  if eaten.has(first.meal) { first.end_feast() }
-  first
+// The page opens on the first meal that's still to be eaten, or else on the ending.
+fn opening_scene(eaten: Belly) -> Serving {
+  var scene = Serving(eaten.next_uneaten(:tea_crate) else Meal.tea_crate)
+  if eaten.has(scene.meal) { scene.end_feast() }
+  scene
 }
 
 fn move_to(pose: Pose) {
@@ -110,38 +112,55 @@ pub fn serve(wanted: Meal) {
   }
 
   @on_show.switch_to(next)
-  @has_hint = false
-  @gulp = 0.0
+  clear_hint_and_gulp()
 }
 
 // Serves this meal, as a second helping if it has been eaten.
 pub fn pick(wanted: Meal) {
   if not @eaten.has(wanted) { return serve(wanted) }
   @on_show.serve_again(wanted, @eaten)
+  clear_hint_and_gulp()
+}
+
+fn clear_hint_and_gulp() {
   @has_hint = false
   @gulp = 0.0
 }
 
-// The meal is saved before it starts to slide, so that closing the page halfway doesn't lose it.
+// Sends a first serving down.
 pub fn swallow() {
-  // Saving may run `catch_up`, so this holds on to the meal that's offered.
-  var shown = @on_show
-  earlier = other_tabs.last_seen
-  was_shown = shown.phase != :aiming or @counts_as_shown
-  item = Swallowed { meal: shown.meal, pose: shown.held, was_shown }
-  if offer(item) {
-    shown.begin_gulp()
-    @on_show = shown
-    @has_set_best = not item.was_shown
-    other_tabs.forget_outdated_poses(earlier)
-    other_tabs.mark_belly_as_seen()
-  } else {
-    serve(@meal)
-  }
+  (offered, earlier) = (@on_show, other_tabs.last_seen)
+  was_shown = @phase != :aiming or @counts_as_shown
+  gulp_or_move_on(offered, earlier, offer(Swallowed { meal: @meal, pose: @held, was_shown }))
 }
 
-// Returns whether the saved belly took the meal.
-fn offer(item: Swallowed) -> Bool {
+// Sends a second helping down.
+pub fn feed() {
+  if not @can_feed { return }
+  (offered, earlier) = (@on_show, other_tabs.last_seen)
+  gulp_or_move_on(offered, earlier, offer_again(@meal, @held))
+}
+
+// A meal is saved before it starts to slide, so that closing the page halfway doesn't lose it.
+// Saving may bring news from another tab that changes what's on show, so `offered` and `earlier`
+// are from just before the offer.
+fn gulp_or_move_on(take offered: Serving, earlier: Sighting, outcome: Outcome) {
+  proved require outcome == :refused or offered.meal.fits(offered.held)
+
+  if outcome != :refused {
+    offered.begin_gulp()
+    @on_show = offered
+    @has_set_best = outcome == :new_best
+  }
+
+  other_tabs.forget_outdated_poses(earlier)
+  other_tabs.mark_belly_as_seen()
+  if outcome == :refused { serve(@meal) }
+}
+
+// A first serving that fits is refused only if another tab has eaten that meal. It belongs to no
+// earlier game, so it goes into whichever belly is saved now.
+fn offer(item: Swallowed) -> Outcome {
   proved require item.meal == @on_show.meal and item.pose == @on_show.held
 
   // No pose is listed as the player's unless it's how they last held that meal, unhelped.
@@ -150,39 +169,21 @@ fn offer(item: Swallowed) -> Bool {
 
   // A meal in the player's hands goes down as shown just if the page warns that it will.
   proved require if @on_show.phase == :aiming { item.was_shown == @counts_as_shown }
-  claim if result { item.meal.fits(item.pose) }
+  claim if result != :refused { item.meal.fits(item.pose) }
 
   save.read_again()
-  save.add_meal(item)
+  if not save.add_meal(item) { return :refused }
+  if item.was_shown { :no_better } else { :new_best }
 }
 
-// Sends a second helping down. As in `swallow`, what it earns is saved first.
-pub fn feed() {
-  var shown = @on_show
-  if not @can_feed { return }
-
-  earlier = other_tabs.last_seen
-  outcome = offer_again(shown.meal, shown.held)
-  if outcome == :refused {
-    other_tabs.forget_outdated_poses(earlier)
-    other_tabs.mark_belly_as_seen()
-    return serve(@meal)
-  }
-
-  shown.begin_gulp()
-  @on_show = shown
-  @has_set_best = outcome == :new_best
-  other_tabs.forget_outdated_poses(earlier)
-  other_tabs.mark_belly_as_seen()
-}
-
+// A second helping belongs to the game in which its meal was eaten. So it's refused after a
+// clearing or a Start over, which this tab may not have heard of yet.
 fn offer_again(fed: Meal, pose: Pose) -> Outcome {
   // No pose becomes a best unless it's how the player is holding a second helping.
   proved require @on_show.is_second_helping and @on_show.phase == :aiming
   proved require fed == @on_show.meal and @on_show.kept(fed) == Kept { pose, was_shown: false }
   claim if result != :refused { fed.fits(pose) }
 
-  // This tab may not have heard yet of a clearing or a Start over, which ends the second helping.
   earlier = other_tabs.last_seen
   save.read_again()
   if earlier.fate(@eaten) == :goes_on { save.add_second_helping(fed, pose) } else { :refused }
