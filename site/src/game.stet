@@ -186,7 +186,7 @@ fn offer_again(fed: Meal, pose: Pose) -> Outcome {
 
   earlier = other_tabs.last_seen
   save.read_again()
-  if earlier.fate(@eaten) == :goes_on { save.add_second_helping(fed, pose) } else { :refused }
+  save.add_second_helping(fed, pose, earlier.fate(@eaten))
 }
 
 task slide_down {

@@ -22,7 +22,7 @@ pub fn catch_up() {
 // best. If there's no save at all, nothing was saved over.
 fn repair_if_saved_over() {
   earlier = @last_seen
-  is_same_game = earlier.fate(save.eaten) == :goes_on
+  is_same_game = earlier.fate(save.eaten).goes_on()
   if save.exists and is_same_game and save.eaten.has_losses_since(earlier.belly) {
     save.put_back_meals_and_bests(earlier.belly)
   }
@@ -32,10 +32,10 @@ fn repair_if_saved_over() {
 // is kept until its meal goes down or leaves the belly, though no gulp interrupts a second helping.
 pub fn forget_outdated_poses(earlier: Sighting) {
   fate = earlier.fate(save.eaten)
-  if fate == :started_over { return game.forget_poses() }
+  if fate.was_started_over { return game.forget_poses() }
   for meal in Meal.all {
     was_eaten = earlier.belly.has(meal)
-    has_come_or_gone = save.eaten.has(meal) != was_eaten or (fate == :cleared and was_eaten)
+    has_come_or_gone = save.eaten.has(meal) != was_eaten or (fate.was_cleared and was_eaten)
     has_new_best = save.eaten.best_pose(meal) != earlier.belly.best_pose(meal)
     is_out = game.is_second_helping and meal == game.meal
     if has_come_or_gone or (has_new_best and not is_out) { game.forget_pose(meal) }

@@ -8,6 +8,7 @@ import ./other_tabs { catch_up }
 import ./rules/belly { Belly, Outcome, Swallowed }
 import ./rules/meals { Meal }
 import ./rules/pose { Pose }
+import ./sighting { Fate }
 
 // Earlier versions of the page saved here. It's only read, and stands in until the first save.
 live old_save = storage.slot("belly", Belly(), on.outside_change: catch_up())
@@ -46,10 +47,15 @@ pub fn add_meal(item: Swallowed) -> Bool {
   @saved.change(it => it.swallow(item))
 }
 
-pub fn add_second_helping(meal: Meal, held: Pose) -> Outcome {
+// `fate` is that of the game in which the helping was served, which has to be going on.
+pub fn add_second_helping(meal: Meal, held: Pose, fate: Fate) -> Outcome {
   claim if result != :refused { meal.fits(held) }
 
-  @saved.change(it => it.swallow_again(meal, held))
+  // `change` saves even a belly that it leaves alone, and a cleared one has to stay unsaved.
+  if fate.was_cleared { return :refused }
+  @saved.change(it => {
+    if fate.was_started_over { Outcome.refused } else { it.swallow_again(meal, held) }
+  })
 }
 
 pub fn put_back_meals_and_bests(earlier: Belly) { @saved.change(it => it.recover(earlier)) }

@@ -14,13 +14,17 @@ pub fn look_and_leave_token(belly: Belly) -> Sighting {
   Sighting { belly, token: if belly.contents.is_empty() { none } else { find_or_leave_token() } }
 }
 
-pub type Fate = goes_on | started_over | cleared
+// What has become of a game. A tab that slept may find that both have happened.
+pub data Fate { was_started_over: Bool, was_cleared: Bool }
 
-// What has become of the game that was sighted, given the belly that's saved now. A Start over
-// forgets all that a clearing does, so it's the answer if there are signs of both.
+pub fn Fate.goes_on(self) -> Bool { not @was_started_over and not @was_cleared }
+
+// `now` is the belly that's saved now.
 pub fn Sighting.fate(self, now: Belly) -> Fate {
-  if now.was_started_over_since(@belly) { return :started_over }
-  if @token is some(key) and Storage.get(:local, key) is none { :cleared } else { :goes_on }
+  Fate {
+    was_started_over: now.was_started_over_since(@belly),
+    was_cleared: @token is some(key) and Storage.get(:local, key) is none,
+  }
 }
 
 // A token is a key, and not a value, so two tabs that leave one at the same moment keep both.
