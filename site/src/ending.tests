@@ -1,7 +1,7 @@
 import test_tabs { css, wait }
 import ./helpers {
-  belly_list, entries, first_verdict, fit_crate, open_after, open_game, point_at, save_after,
-  served, verdict,
+  at_par, belly_list, crate_at, entries, first_verdict, fit_crate, open_game, point_at, save_after,
+  saved_text, served, start_over, store_save, verdict,
 }
 import ./rules/meals { Meal }
 
@@ -9,7 +9,7 @@ with test_tabs
 
 test "the last meal leads to the ending, which sums up the feast" {
   set_time_limit(120s)
-  tab = open_after(Meal.all[1..])
+  tab = open_game(save_after(Meal.all[1..].map(at_par)))
   tab.set_frame_rate(4)
   tab.click("Show me")
   wait(7s)
@@ -25,14 +25,7 @@ test "the last meal leads to the ending, which sums up the feast" {
 test "the tightest meal is found by a finer measure than the tenths that are listed" {
   set_time_limit(120s)
   (up, tightest) = each((233, "Tea crate"), (223, "Grand piano"))
-  crate = `{"meal":"tea_crate","pose":{"up":` + "{up}" + `}},`
-  tab = open_game()
-  tab.store(
-    :unsent,
-    "belly",
-    save_after(Meal.all[1..]).replace(`"contents":[`, `"contents":[` + crate),
-  )
-  tab.reload()
+  tab = open_game(save_after([crate_at(up)] + Meal.all[1..].map(at_par)))
   for title in ["Tea crate", "Grand piano"] {
     expect entries(tab).any(entry => entry.starts_with("{title} 1.2 mm to spare"))
   }
@@ -41,13 +34,12 @@ test "the tightest meal is found by a finer measure than the tenths that are lis
 }
 
 test "starting over asks first, and empties the belly for good" {
-  tab = open_after([:tea_crate, :sofa])
+  tab = open_game(save_after([at_par(:tea_crate), at_par(:sofa)]))
   tab.click("Start over")
   expect tab.has_text(css("dialog"), "bests and stars are forgotten")
   tab.click("Cancel")
   expect belly_list(tab) == ["Tea crate", "Sofa"]
-  tab.click("Start over")
-  tab.click("Empty it")
+  start_over(tab)
   expect belly_list(tab).is_empty() and verdict(tab) == first_verdict
   tab.reload()
   expect belly_list(tab).is_empty()
@@ -57,47 +49,44 @@ test "starting over in mid-gulp puts that meal back too" {
   tab = open_game()
   fit_crate(tab)
   wait(800ms)
-  tab.click("Start over")
-  tab.click("Empty it")
+  start_over(tab)
   wait(3s)
   expect belly_list(tab).is_empty() and verdict(tab) == first_verdict
 }
 
 test "a tab at the ending starts over when another does" {
   set_time_limit(120s)
-  (first, second) = (open_after(Meal.all), open_game())
-  second.click("Start over")
-  second.click("Empty it")
+  (first, second) = (open_game(save_after(Meal.all.map(at_par))), open_game())
+  start_over(second)
   wait(200ms)
   expect verdict(first) == first_verdict
 }
 
 test "a tab that hears late of another's starting over brings no meal back" {
   set_time_limit(120s)
-  other = open_after([:sofa])
-  other.click("Start over")
-  other.click("Empty it")
+  other = open_game(save_after([at_par(:sofa)]))
+  start_over(other)
   fit_crate(other)
   wait(1s)
-  new_game = other.stored(:unsent, "belly")
+  new_game = saved_text(other)
   other.close()
 
-  tab = open_after([:sofa, :anchor])
-  tab.store(:unsent, "belly", new_game)
-  expect belly_list(tab) == ["Tea crate"] and tab.stored(:unsent, "belly") == new_game
+  tab = open_game(save_after([at_par(:sofa), at_par(:anchor)]))
+  store_save(tab, new_game)
+  expect belly_list(tab) == ["Tea crate"] and saved_text(tab) == new_game
 }
 
 test "clearing the site's data empties the belly for good" {
-  tab = open_after([:sofa])
-  tab.store(:unsent, "belly", none)
+  tab = open_game(save_after([at_par(:sofa)]))
+  store_save(tab, none)
   expect belly_list(tab).is_empty()
-  tab.store(:unsent, "belly", save_after([:anchor]))
+  store_save(tab, save_after([at_par(:anchor)]))
   expect belly_list(tab) == ["Anchor"]
 }
 
 test "a press that the ending cuts short doesn't hold on to the next game's meal" {
   set_time_limit(120s)
-  tab = open_after(Meal.all[1..])
+  tab = open_game(save_after(Meal.all[1..].map(at_par)))
   tab.set_frame_rate(2)
   fit_crate(tab)
   wait(5s)
@@ -105,8 +94,7 @@ test "a press that the ending cuts short doesn't hold on to the next game's meal
   tab.pointer_down()
   tab.press_in("Admire the fish", "enter")
   tab.pointer_up()
-  tab.click("Start over")
-  tab.click("Empty it")
+  start_over(tab)
   fit_crate(tab)
   wait(1s)
   expect belly_list(tab) == ["Tea crate"]

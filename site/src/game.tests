@@ -1,8 +1,9 @@
 import random
 import test_tabs { css, role, wait }
 import ./helpers {
-  belly_list, entries, first_verdict, fit_crate, open_after, open_game, pixel_of, point_at,
-  press_times, save_after, saved_list, served, stage, turn_crate_end_on, verdict,
+  at_par, bad_save, belly_list, entries, first_verdict, fit_crate, open_game, pixel_of, point_at,
+  press_times, save_after, saved_list, saved_text, served, stage, start_over, store_save,
+  turn_crate_end_on, verdict,
 }
 
 with test_tabs
@@ -104,27 +105,24 @@ test "a meal is saved in the area that outlasts a killed browser" {
   tab = open_game()
   fit_crate(tab)
   wait(1s)
-  expect tab.stored(:unsent, "belly") is some(text) and text.contains("tea_crate")
+  expect saved_text(tab) is some(text) and text.contains("tea_crate")
 }
 
 test "a game that an earlier version saved goes on, until it's started over" {
-  tab = open_game()
-  tab.store(:local, "belly", `{"contents":[{"meal":"quartz","pose":{"up":-464}}]}`)
-  tab.reload()
+  tab = open_game(old_save: `{"contents":[{"meal":"quartz","pose":{"up":-464}}]}`)
   expect belly_list(tab) == ["Quartz point"]
   fit_crate(tab)
   wait(1s)
   tab.reload()
   expect belly_list(tab) == ["Quartz point", "Tea crate"]
 
-  tab.click("Start over")
-  tab.click("Empty it")
+  start_over(tab)
   tab.reload()
   expect belly_list(tab).is_empty()
 }
 
 test "the list is in the order of eating, and the next meal skips what's in it" {
-  tab = open_after([:sofa, :cheese])
+  tab = open_game(save_after([at_par(:sofa), at_par(:cheese)]))
   fit_crate(tab)
   wait(4s)
   tab.click("Next meal")
@@ -166,7 +164,7 @@ test "a meal stays in the belly when another tab saves its own at the same momen
   tab = open_game()
   fit_crate(tab)
   wait(600ms)
-  tab.store(:unsent, "belly", save_after([:sofa]))
+  store_save(tab, save_after([at_par(:sofa)]))
   wait(3s)
   expect belly_list(tab) == ["Sofa", "Tea crate"] and verdict(tab) == "Narrowest clearance: 0.5 mm"
   tab.reload()
@@ -191,7 +189,7 @@ test "each meal that either tab swallows is listed once, however stale the other
       if dice.below(3) == 0 { theirs = saved_list(tab).map(item => item.meal) }
       theirs.push(meal)
       is_heard = dice.below(2) == 0
-      tab.store(:unsent, "belly", save_after(theirs), is_heard: is_heard)
+      store_save(tab, save_after(theirs.map(at_par)), is_heard: is_heard)
       if not is_heard { continue }
     }
 
@@ -202,8 +200,8 @@ test "each meal that either tab swallows is listed once, however stale the other
 }
 
 test "a save that can't be read starts a new game" {
-  tab = open_after([:tea_crate])
-  tab.store(:unsent, "belly", `{"contents":[{"meal":"whale"}]}`)
+  tab = open_game(save_after([at_par(:tea_crate)]))
+  store_save(tab, bad_save)
   tab.reload()
   expect belly_list(tab).is_empty() and verdict(tab) == first_verdict
 }
@@ -234,7 +232,7 @@ test "the fish waits for as long as the player keeps adjusting a fit" {
 test "a meal is added after one that another tab saved unheard" {
   tab = open_game()
   fit_crate(tab)
-  tab.store(:unsent, "belly", save_after([:sofa]), is_heard: false)
+  store_save(tab, save_after([at_par(:sofa)]), is_heard: false)
   wait(1s)
   expect served(tab) == "Tea crate" and verdict(tab) == "Down it goes…"
   expect belly_list(tab) == ["Sofa", "Tea crate"]
@@ -243,24 +241,24 @@ test "a meal is added after one that another tab saved unheard" {
 test "there's no gulp for a meal that another tab ate unheard, and its entry stays" {
   tab = open_game()
   fit_crate(tab)
-  tab.store(:unsent, "belly", save_after([:tea_crate]), is_heard: false)
+  store_save(tab, save_after([at_par(:tea_crate)]), is_heard: false)
   wait(1s)
   expect served(tab) == "Wedge of cheese" and verdict(tab).contains("corners stick out")
-  expect tab.stored(:unsent, "belly") == save_after([:tea_crate])
+  expect saved_text(tab) == save_after([at_par(:tea_crate)])
 }
 
 test "a meal isn't given the clearance of the pose that another tab saved over it" {
   tab = open_game()
   fit_crate(tab)
   wait(each(1s, 4s))
-  tab.store(:unsent, "belly", save_after([:tea_crate]))
+  store_save(tab, save_after([at_par(:tea_crate)]))
   wait(3s)
   expect served(tab) == "Wedge of cheese" and verdict(tab).contains("corners stick out")
   expect tab.texts(css(".clearance")) == ["8.2 mm to spare"]
 }
 
 test "a meal that couldn't be saved is still listed after the next one" {
-  tab = open_after([:sofa])
+  tab = open_game(save_after([at_par(:sofa)]))
   tab.set_frame_rate(2)
   tab.set_storage_full(true)
   fit_crate(tab)
@@ -279,13 +277,13 @@ test "a meal that couldn't be saved stays listed, with a notice, and another tab
   fit_crate(tab)
   wait(1s)
   tab.set_storage_full(false)
-  tab.store(:unsent, "belly", save_after([:sofa]))
+  store_save(tab, save_after([at_par(:sofa)]))
   expect belly_list(tab) == ["Tea crate"] and tab.has_text(role(:alert), "couldn't be saved")
-  expect tab.stored(:unsent, "belly") == save_after([:sofa])
+  expect saved_text(tab) == save_after([at_par(:sofa)])
 }
 
 test "no control but Start over changes what's in the belly" {
-  tab = open_after([:sofa, :cheese])
+  tab = open_game(save_after([at_par(:sofa), at_par(:cheese)]))
   tab.set_frame_rate(2)
   for label in [
     "Spin", "Nudge", "Tumble", "Hint", "Reset", "Sound", "How to play", "Got it", "Show me",
@@ -293,6 +291,6 @@ test "no control but Start over changes what's in the belly" {
   ] {
     tab.click(label)
     expect belly_list(tab) == ["Sofa", "Wedge of cheese"]
-    expect tab.stored(:unsent, "belly") == save_after([:sofa, :cheese])
+    expect saved_text(tab) == save_after([at_par(:sofa), at_par(:cheese)])
   }
 }

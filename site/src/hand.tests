@@ -1,6 +1,6 @@
 import test_tabs { BrowserTab, css, wait }
 import ./helpers {
-  bad_save, first_verdict, fit_crate, open_game, overhang, pixel_of, point_at, stage,
+  bad_save, first_verdict, fit_crate, open_game, overhang, pixel_of, point_at, stage, store_save,
   turn_crate_end_on, verdict,
 }
 
@@ -125,7 +125,7 @@ fn upset_stage(tab: BrowserTab, upset: Upset) {
   match upset {
     :turned => tab.resize(800, 390)
     :widened => tab.resize(520, 800)
-    :notice => tab.store(:unsent, "belly", bad_save)
+    :notice => store_save(tab, bad_save)
     :scrolled => tab.focus(css(".meals > :last-child"))
   }
 

@@ -4,53 +4,70 @@ import json
 import test_tabs { BrowserTab, TestColor, css, open_tab, wait }
 import ./rules/belly { Belly, Swallowed }
 import ./rules/meals { Meal, stored_pose }
+import ./rules/pose { Pose }
 
 pub const stage = css("#stage")
 pub const hint_picture = css(".hint-picture")
 
-// Every frame has to be drawn, so a low rate keeps the tests quick.
-pub fn open_game() -> BrowserTab {
+// Opens the page in a new tab. `save` and `old_save` are put in storage first, if they're given.
+pub fn open_game(save: Str? = none, old_save: Str? = none) -> BrowserTab {
   tab = open_tab("/")
+  if save is not none { store_save(tab, save) }
+  if old_save is not none { store_old_save(tab, old_save) }
+  if save is not none or old_save is not none { tab.reload() }
+
+  // Every frame has to be drawn, so a low rate keeps the tests quick.
   tab.set_frame_rate(10)
   wait(200ms)
   tab
 }
 
-// What's saved once these meals have been eaten in their stored poses.
-pub fn save_after(menu: [Meal]) -> Text {
-  var eaten = Belly()
-  for meal in menu {
-    _ = eaten.swallow(Swallowed { meal, pose: stored_pose(meal) })
+// What a tab saves after these gulps. A meal's later ones are second helpings, and a game has a
+// `feast_id` once it has been started over.
+pub fn save_after(gulps: [Swallowed], feast_id: Str = "") -> Text {
+  var eaten = Belly(feast_id: feast_id)
+  for gulp in gulps {
+    went_down = eaten.swallow(gulp) or eaten.swallow_again(gulp.meal, gulp.pose) != :refused
+    if not went_down { panic("{gulp.meal.title} doesn't fit") }
   }
 
   json.encode(eaten)
 }
 
-// What a tab saves once it has started over, and eaten these meals.
-pub fn new_feast(number: Int, eaten: [Meal] = []) -> Text {
-  var belly = Belly(feast_id: "feast {number}")
-  for meal in eaten {
-    _ = belly.swallow(Swallowed { meal, pose: stored_pose(meal) })
-  }
+// The meal, fed by hand in its stored pose.
+pub fn at_par(meal: Meal) -> Swallowed { Swallowed { meal, pose: stored_pose(meal) } }
 
-  json.encode(belly)
-}
+// The crate, fed by hand end-on, and raised by this many hundredths of a millimeter.
+pub fn crate_at(up: Int) -> Swallowed { Swallowed { meal: :tea_crate, pose: Pose { up } } }
+
+pub const shown_crate = Swallowed { ..at_par(:tea_crate), was_shown: true }
 
 pub const bad_save = `{"contents":[{"meal":"whale"}]}`
 
-pub fn saved_list(tab: BrowserTab) -> List<Swallowed> {
-  text = tab.stored(:unsent, "belly") else return []
-  (json.try_decode<Belly>(text) else panic("the saved belly can't be read")).contents
+const save_key = "belly"
+
+// The page takes this for another tab's save, and misses it unless `is_heard`, as if it slept.
+pub fn store_save(tab: BrowserTab, save: Str?, is_heard: Bool = true) {
+  tab.store(:unsent, save_key, save, is_heard: is_heard)
 }
 
-// Opens a game in which these meals have already been eaten.
-pub fn open_after(menu: [Meal]) -> BrowserTab {
-  tab = open_tab("/")
-  tab.store(:unsent, "belly", save_after(menu))
-  tab.reload()
-  tab.set_frame_rate(10)
-  wait(200ms)
-  tab
+// The same, in the place where earlier versions of the page saved.
+pub fn store_old_save(tab: BrowserTab, save: Str?, is_heard: Bool = true) {
+  tab.store(:local, save_key, save, is_heard: is_heard)
+}
+
+pub fn clear_all_but_the_saves(tab: BrowserTab) {
+  for key in tab.stored_keys(:local) {
+    if key != save_key { tab.store(:local, key, none, is_heard: false) }
+  }
+}
+
+// This is in the one area that outlasts a killed browser.
+pub fn saved_text(tab: BrowserTab) -> Text? { tab.stored(:unsent, save_key) }
+
+pub fn saved_list(tab: BrowserTab) -> List<Swallowed> {
+  text = saved_text(tab) else return []
+  (json.try_decode<Belly>(text) else panic("the saved belly can't be read")).contents
 }
 
 pub fn served(tab: BrowserTab) -> Text { tab.texts(css(".tank h2")).join("") }

@@ -2,8 +2,8 @@
 import random
 import test_tabs { BrowserTab, css, wait }
 import ./helpers {
-  belly_list, first_verdict, fit_crate, new_feast, open_after, open_game, press_times, served,
-  showing_verdict, start_over, turn_crate_end_on, verdict,
+  at_par, belly_list, first_verdict, fit_crate, open_game, press_times, save_after, served,
+  showing_verdict, start_over, store_save, turn_crate_end_on, verdict,
 }
 import ./rules/meals { Meal }
 
@@ -106,14 +106,14 @@ test "a meal that's eaten doesn't go straight back down when the site's data is 
   tab = open_game()
   fit_crate(tab)
   wait(1s)
-  tab.store(:unsent, "belly", none)
+  store_save(tab, none)
   wait(1s)
   expect belly_list(tab).is_empty() and verdict(tab) == first_verdict
 }
 
 test "another tab's Start over puts back the meal on show and the rest, and calls off Show me" {
   set_time_limit(120s)
-  (other, tab) = (open_after([:anchor]), open_with_crate_turned())
+  (other, tab) = (open_game(save_after([at_par(:anchor)])), open_with_crate_turned())
   other.set_frame_rate(1)
   tab.click("Serve Sofa")
   sofa_as_served = verdict(tab)
@@ -134,8 +134,13 @@ test "a Start over that this tab only learns of by saving puts the poses back to
   tab.click("Serve The Great Shard")
   tab.click("Show me")
   is_refused = each(false, true)
-  save = if is_refused { new_feast(1, eaten: [:great_shard]) } else { new_feast(1) }
-  tab.store(:unsent, "belly", save, is_heard: false)
+  save = if is_refused {
+    save_after([at_par(:great_shard)], feast_id: "new")
+  } else {
+    save_after([], feast_id: "new")
+  }
+
+  store_save(tab, save, is_heard: false)
   wait(7s)
   if not is_refused { tab.click("Next meal") }
   expect served(tab) == "Tea crate" and verdict(tab) == first_verdict
@@ -143,7 +148,7 @@ test "a Start over that this tab only learns of by saving puts the poses back to
 
 test "another tab's meal, or clearing the site's data, isn't taken for a Start over" {
   set_time_limit(120s)
-  tab = open_after([:anchor])
+  tab = open_game(save_after([at_par(:anchor)]))
   tab.set_frame_rate(1)
   start_over(tab)
   turn_crate_end_on(tab)
@@ -153,7 +158,7 @@ test "another tab's meal, or clearing the site's data, isn't taken for a Start o
   other.click("Show me")
   wait(4s)
   expect belly_list(tab) == ["Sofa"] and verdict(tab) == turned_verdict
-  tab.store(:unsent, "belly", none)
+  store_save(tab, none)
   expect belly_list(tab).is_empty() and verdict(tab) == turned_verdict
 }
 
@@ -184,7 +189,7 @@ test "in any play, each meal comes back as it was last held" {
         wait(1s)
       }
       3 => {
-        tab.store(:unsent, "belly", new_feast(round))
+        store_save(tab, save_after([], feast_id: "feast {round}"))
         as_left = copy as_served
       }
       else => {}

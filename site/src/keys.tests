@@ -1,7 +1,7 @@
 import test_tabs { css }
 import ./helpers {
-  finish_gulp, first_verdict, open_game, open_with_crate_eaten, press_keys, press_times, report,
-  verdict,
+  finish_gulp, first_verdict, open_game, open_with_crate_eaten, overhang, press_keys, press_times,
+  report, verdict,
 }
 
 with test_tabs

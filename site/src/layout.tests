@@ -2,9 +2,9 @@
 // whatever keeps off the stage keeps off them, in any pose.
 import test_tabs { BoundingBox, BrowserTab, css, open_blank_tab, role, wait }
 import ./helpers {
-  bad_save, color_at, feed, finish_gulp, first_verdict, fit_crate, flag_red, hint_picture,
+  at_par, bad_save, color_at, feed, finish_gulp, first_verdict, fit_crate, flag_red, hint_picture,
   open_game, pixel_of, press_keys, save_after, serve_crate, showing_verdict, shown_warning, stage,
-  verdict,
+  store_save, verdict,
 }
 import ./plain_geometry { place_of }
 import ./rules/meals { Meal }
@@ -35,7 +35,7 @@ test "nothing covers any of the stage, in any window" {
   tab.set_frame_rate(2)
   expect_stage_uncovered(tab)
   tab.click("Hint")
-  tab.store(:unsent, "belly", bad_save)
+  store_save(tab, bad_save)
   expect tab.is_visible("Dismiss")
   expect_stage_uncovered(tab)
   fit_crate(tab)
@@ -187,7 +187,7 @@ test "the warning after Stop is in sight, covers nothing, and moves neither the 
 
 test "the notice of a bad save is in sight, and leaves room to play" {
   tab = open_on_either_screen()
-  tab.store(:unsent, "belly", bad_save)
+  store_save(tab, bad_save)
   tab.click("Hint")
   for (width, height) in [(390, 800), (667, 375), (800, 390), (900, 700), (1280, 800)] {
     tab.resize(width, height)
@@ -250,7 +250,7 @@ test "a second helping is played on a sideways phone without scrolling" {
   // The report is longer when it isn't of a new best, and a notice takes some of its room.
   tab.click("Try again")
   feed(tab)
-  tab.store(:unsent, "belly", bad_save)
+  store_save(tab, bad_save)
   expect out_of_sight(tab, for_report + [role(:alert)], width, height) == []
   tab.click("Try again")
   expect out_of_sight(tab, for_helping + [role(:alert)], width, height) == []
@@ -259,7 +259,7 @@ test "a second helping is played on a sideways phone without scrolling" {
 test "a sideways phone has the ending and its menu in sight, and every meal's second helping" {
   set_time_limit(180s)
   tab = open_on_either_screen()
-  tab.store(:unsent, "belly", save_after(Meal.all))
+  store_save(tab, save_after(Meal.all.map(at_par)))
   for (width, height) in [(667, 375), (800, 390)] {
     tab.resize(width, height)
     expect out_of_sight(tab, [css(".ending dl"), css(".meals")], width, height) == []
@@ -275,7 +275,7 @@ test "a sideways phone has the ending and its menu in sight, and every meal's se
 test "a second helping's verdict moves neither the stage nor Feed, in any window" {
   set_time_limit(120s)
   tab = open_on_either_screen()
-  tab.store(:unsent, "belly", save_after([:tea_crate]))
+  store_save(tab, save_after([at_par(:tea_crate)]))
   tab.click(serve_crate)
   for (width, height) in windows {
     tab.resize(width, height)

@@ -1,12 +1,12 @@
 import test_tabs { css, wait }
 import ./helpers {
-  belly_list, fit_crate, open_after, open_game, served, turn_crate_end_on, verdict,
+  at_par, belly_list, fit_crate, open_game, save_after, served, turn_crate_end_on, verdict,
 }
 
 with test_tabs
 
 test "any meal can be served, and one that has been eaten shows its stars" {
-  tab = open_after([:sofa])
+  tab = open_game(save_after([at_par(:sofa)]))
   expect tab.name_of(css(".meals .eaten")) == "Serve Sofa again, three stars"
   expect tab.count(css(".meals .earned")) == 3 and tab.count(css(".meals :disabled")) == 0
   tab.click("Serve Grand piano")

@@ -1,21 +1,16 @@
-import test_tabs { BrowserTab, css, open_tab, role, wait }
-import ./helpers { bad_save, belly_list, fit_crate, save_after, verdict }
+import test_tabs { BrowserTab, css, role, wait }
+import ./helpers {
+  at_par, bad_save, belly_list, fit_crate, open_game, save_after, saved_text, store_old_save,
+  store_save, verdict,
+}
 import ./rules/meals { Meal }
 
 with test_tabs
 
-// Earlier versions of the page saved in the other area.
-fn open_with(save: Str?, earlier_save: Str? = none) -> BrowserTab {
-  tab = open_tab("/")
-  tab.store(:unsent, "belly", save)
-  tab.store(:local, "belly", earlier_save)
-  tab.reload()
+fn open_with_bad_save() -> BrowserTab {
+  tab = if each(true, false) { open_game(bad_save) } else { open_game(old_save: bad_save) }
   tab.set_frame_rate(2)
   tab
-}
-
-fn open_with_bad_save() -> BrowserTab {
-  if each(true, false) { open_with(bad_save) } else { open_with(none, earlier_save: bad_save) }
 }
 
 // A screen reader announces an alert.
@@ -49,10 +44,10 @@ const earliest_save = `{"contents":[{"meal":"quartz","pose":{"up":-464}}]}`
 
 test "there's a notice just when the newest save can't be read, wherever it's kept" {
   set_time_limit(180s)
-  tab = open_with(none)
+  tab = open_game()
   expect not has_notice(tab)
 
-  good_saves: List<Text> = [earliest_save, save_after([]), save_after(Meal.all)]
+  good_saves: List<Text> = [earliest_save, save_after([]), save_after(Meal.all.map(at_par))]
   for save in bad_saves + good_saves {
     places: List<(Text?, Text?)> = [
       (save, none),
@@ -61,8 +56,8 @@ test "there's a notice just when the newest save can't be read, wherever it's ke
       (save, bad_save),
     ]
     for (newer, earlier) in places {
-      tab.store(:unsent, "belly", newer)
-      tab.store(:local, "belly", earlier)
+      store_save(tab, newer)
+      store_old_save(tab, earlier)
       tab.reload()
       expect has_notice(tab) == bad_saves.has(save)
     }
@@ -70,32 +65,32 @@ test "there's a notice just when the newest save can't be read, wherever it's ke
 }
 
 test "the notice follows another tab's saves, and dismissing it doesn't hide the next" {
-  tab = open_with(save_after([:sofa]))
-  tab.store(:unsent, "belly", bad_save)
+  tab = open_game(save_after([at_par(:sofa)]))
+  store_save(tab, bad_save)
 
   // A tab that's open keeps the belly that it last read.
   expect has_notice(tab) and belly_list(tab) == ["Sofa"]
-  tab.store(:unsent, "belly", save_after([:sofa, :anchor]))
+  store_save(tab, save_after([at_par(:sofa), at_par(:anchor)]))
   expect not has_notice(tab) and belly_list(tab) == ["Sofa", "Anchor"]
 
-  tab.store(:unsent, "belly", bad_save)
+  store_save(tab, bad_save)
   tab.click("Dismiss")
-  expect not has_notice(tab) and tab.stored(:unsent, "belly") == bad_save
-  tab.store(:unsent, "belly", save_after([:sofa, :anchor]))
-  tab.store(:unsent, "belly", bad_save)
+  expect not has_notice(tab) and saved_text(tab) == bad_save
+  store_save(tab, save_after([at_par(:sofa), at_par(:anchor)]))
+  store_save(tab, bad_save)
   expect has_notice(tab)
 }
 
 test "a notice that's dismissed is back after a reload, and the bad save is left as it was" {
-  tab = open_with(bad_save)
+  tab = open_game(bad_save)
   tab.click("Dismiss")
   expect not has_notice(tab)
   tab.reload()
-  expect has_notice(tab) and tab.stored(:unsent, "belly") == bad_save
+  expect has_notice(tab) and saved_text(tab) == bad_save
 }
 
 test "the keys still move the meal once the notice is dismissed" {
-  tab = open_with(bad_save)
+  tab = open_game(bad_save)
   tab.press_in("Dismiss", "enter")
   fit_crate(tab)
   expect verdict(tab) == "It fits!" and not has_notice(tab)

@@ -1,9 +1,9 @@
 // Playing an eaten meal again, in one tab.
 import test_tabs { css, role, wait }
 import ./helpers {
-  entries, feed, finish_gulp, first_verdict, fit_crate, hint_picture, open_after, open_game,
+  at_par, entries, feed, finish_gulp, first_verdict, fit_crate, hint_picture, open_game,
   open_with_crate_eaten, press_keys, press_times, report, save_after, serve_crate, served,
-  start_over, tally, verdict,
+  shown_crate, start_over, tally, verdict,
 }
 import ./rules/meals { Meal }
 
@@ -119,7 +119,7 @@ test "a second helping has advice of its own, which Hint replaces with the clue"
 
 test "every second helping has that advice, until Start over makes it a first serving" {
   set_time_limit(120s)
-  tab = open_after(Meal.all)
+  tab = open_game(save_after(Meal.all.map(at_par)))
   tab.set_frame_rate(1)
   for meal in Meal.all.reversed() {
     tab.click("Serve {meal.title} again, three stars")
@@ -132,14 +132,7 @@ test "every second helping has that advice, until Start over makes it a first se
 
 test "the ending has the menu, and counts the stars and the meals that have a best" {
   set_time_limit(120s)
-  tab = open_game()
-  entry = `{"meal":"tea_crate","pose":{"up":-531},"was_shown":true},`
-  tab.store(
-    :unsent,
-    "belly",
-    save_after(Meal.all[1..]).replace(`"contents":[`, `"contents":[` + entry),
-  )
-  tab.reload()
+  tab = open_game(save_after([shown_crate] + Meal.all[1..].map(at_par)))
   tab.set_frame_rate(1)
   expect tab.texts(role(:alert)).all(text => text.is_empty())
   expect tab.texts(css(".ending dd")) == ["3.68 liters", "11 of 12", "33 of 36 stars", "1.2 mm"]
@@ -180,7 +173,7 @@ test "F does nothing in a first serving, a gulp or a report" {
 }
 
 test "the keys go on working when Feed has the focus and is turned off" {
-  tab = open_after([:tea_crate])
+  tab = open_game(save_after([at_par(:tea_crate)]))
   tab.click(serve_crate)
   tab.focus("Feed")
   press_times(tab, "w", 5)

@@ -1,13 +1,11 @@
 // Second helpings in several tabs at once.
-import json
 import random
 import test_tabs { BrowserTab, css, wait }
 import ./helpers {
-  belly_list, entries, feed, finish_gulp, first_verdict, fit_crate, open_game,
-  open_with_crate_eaten, press_keys, report, serve_crate, served, start_over, tally, verdict,
+  belly_list, crate_at, entries, feed, finish_gulp, first_verdict, fit_crate, open_game,
+  open_with_crate_eaten, press_keys, report, save_after, saved_text, serve_crate, served,
+  start_over, store_save, tally, verdict,
 }
-import ./rules/belly { Belly, Swallowed }
-import ./rules/pose { Pose }
 
 with test_tabs
 
@@ -54,11 +52,11 @@ test "the larger best wins when two tabs feed at the same moment, whichever save
   set_time_limit(120s)
   (first, second) = open_two_helpings()
   (sooner, later) = each((first, second), (second, first))
-  before = sooner.stored(:unsent, "belly")
+  before = saved_text(sooner)
   sooner.press("f")
 
   // The later tab then reads the belly as it was before that save.
-  if each(false, true) { later.store(:unsent, "belly", before, is_heard: false) }
+  if each(false, true) { store_save(later, before, is_heard: false) }
   later.press("f")
   finish_gulp()
   expect report(first)[..2] == ["Narrowest clearance: 2.8 mm", "Your best is 4.1 mm"]
@@ -80,21 +78,10 @@ test "another tab's Start over makes a second helping a first serving" {
   expect entries(tab) == ["Tea crate 0.5 mm to spare Best 0.5 mm one star"]
 }
 
-// What a tab saves once it has fed the crate end-on, raised by each of these many hundredths.
-fn save_of_crate(heights: [Int], feast_id: Str = "") -> Text {
-  var belly = Belly(feast_id: feast_id)
-  for up in heights {
-    _ = belly.swallow(Swallowed { meal: :tea_crate, pose: Pose { up } })
-    _ = belly.swallow_again(:tea_crate, Pose { up })
-  }
-
-  json.encode(belly)
-}
-
 // The crate is on show, with 3.3 mm to spare.
 fn open_helping() -> BrowserTab {
   tab = open_another()
-  tab.store(:unsent, "belly", save_of_crate([0]))
+  store_save(tab, save_after([crate_at(0)]))
   tab.click(serve_crate)
   tab
 }
@@ -104,18 +91,18 @@ test "no best is carried past a Start over, even one that this tab only learns o
   tab = open_helping()
   tab.press("s")
   is_eaten_again = each(false, true)
-  save = if is_eaten_again { save_of_crate([234], "new") } else { save_of_crate([], "new") }
-  tab.store(:unsent, "belly", save, is_heard: each(false, true))
+  save = save_after(if is_eaten_again { [crate_at(234)] } else { [] }, feast_id: "new")
+  store_save(tab, save, is_heard: each(false, true))
   tab.press("f")
   finish_gulp()
-  expect tab.stored(:unsent, "belly") == save and verdict(tab).contains("corners stick out")
+  expect saved_text(tab) == save and verdict(tab).contains("corners stick out")
   expect served(tab) == if is_eaten_again { "Wedge of cheese" } else { "Tea crate" }
 }
 
 test "a second helping doesn't go down by itself when the site's data is cleared" {
   tab = open_helping()
   if each(false, true) { tab.click("Done") }
-  tab.store(:unsent, "belly", none)
+  store_save(tab, none)
   tab.click(serve_crate)
   wait(1s)
   expect belly_list(tab).is_empty() and verdict(tab) == first_verdict
@@ -124,19 +111,19 @@ test "a second helping doesn't go down by itself when the site's data is cleared
 test "a meal that has gone down in another tab since it was held here comes as it was for its best" {
   tab = open_another()
   tab.press("w")
-  tab.store(:unsent, "belly", save_of_crate([0]))
+  store_save(tab, save_after([crate_at(0)]))
   tab.click(serve_crate)
   expect verdict(tab) == "It fits, with 3.3 mm to spare"
   tab.press("w")
   tab.click("Done")
-  tab.store(:unsent, "belly", save_of_crate([0, -100]))
+  store_save(tab, save_after([crate_at(0), crate_at(-100)]))
   tab.click(serve_crate)
   expect verdict(tab) == "It fits, with 4.2 mm to spare"
 }
 
 test "a first gulp's best outlasts another tab's saving its own entry over it" {
   tab = open_with_crate_eaten()
-  tab.store(:unsent, "belly", save_of_crate([358]))
+  store_save(tab, save_after([crate_at(358)]))
   tab.reload()
   expect entries(tab) == ["Tea crate under 0.1 mm to spare Best 0.5 mm one star"]
 }
@@ -157,7 +144,7 @@ test "the best is the largest that either tab has fed, however stale the other's
   set_time_limit(180s)
   var dice = random.new(each(1, 2, 3))
   tab = open_another()
-  tab.store(:unsent, "belly", save_of_crate([300]))
+  store_save(tab, save_after([crate_at(300)]))
 
   // The lower the crate, the more room it has.
   var best_up = 300
@@ -172,7 +159,7 @@ test "the best is the largest that either tab has fed, however stale the other's
 
     if dice.below(3) > 0 {
       theirs = min(best_up - 40 + 20 * dice.below(7), 300)
-      tab.store(:unsent, "belly", save_of_crate([300, theirs]), is_heard: dice.below(2) == 0)
+      store_save(tab, save_after([crate_at(300), crate_at(theirs)]), is_heard: dice.below(2) == 0)
       best_up = min(best_up, theirs)
     }
 
@@ -185,6 +172,6 @@ test "the best is the largest that either tab has fed, however stale the other's
     best_up = min(best_up, up)
     feed(tab)
     expect report(tab)[..2] == ["Narrowest clearance: {room_at(up).to_fixed(1)} mm", standing]
-    expect tab.stored(:unsent, "belly") == save_of_crate([300, best_up])
+    expect saved_text(tab) == save_after([crate_at(300), crate_at(best_up)])
   }
 }

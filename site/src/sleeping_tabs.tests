@@ -1,8 +1,8 @@
 // Nothing from before a Start over or a clearing comes back from a tab that slept through it.
-import test_tabs { BrowserTab, open_tab }
+import test_tabs { BrowserTab }
 import ./helpers {
-  belly_list, entries, finish_gulp, new_feast, open_with_crate_eaten, save_after, serve_crate,
-  verdict,
+  at_par, belly_list, clear_all_but_the_saves, entries, finish_gulp, open_game,
+  open_with_crate_eaten, save_after, serve_crate, shown_crate, store_old_save, store_save, verdict,
 }
 
 with test_tabs
@@ -10,11 +10,14 @@ with test_tabs
 // How the sleeper came by its crate, which has a best.
 type Past = fed_here | saved | saved_in_old_place
 
-fn open_with_crate(past: Past) -> BrowserTab {
-  if past == :fed_here { return open_with_crate_eaten() }
-  tab = open_tab("/")
-  tab.store(if past == :saved { :unsent } else { :local }, "belly", save_after([:tea_crate]))
-  tab.reload()
+fn open_sleeper(past: Past) -> BrowserTab {
+  save = save_after([at_par(:tea_crate)])
+  tab = match past {
+    :fed_here => open_with_crate_eaten()
+    :saved => open_game(save)
+    :saved_in_old_place => open_game(old_save: save)
+  }
+
   tab.set_frame_rate(1)
   tab
 }
@@ -22,14 +25,12 @@ fn open_with_crate(past: Past) -> BrowserTab {
 // What another tab does meanwhile.
 type Change = clears | clears_and_feeds_sofa | clears_and_shows_crate | starts_over_and_feeds_sofa
 
-const shown_crate = `{"contents":[{"meal":"tea_crate","pose":{"up":-531},"was_shown":true}]}`
-
 fn save_left_by(change: Change) -> Text? {
   match change {
     :clears => none
-    :clears_and_feeds_sofa => save_after([:sofa])
-    :clears_and_shows_crate => shown_crate
-    :starts_over_and_feeds_sofa => new_feast(1, eaten: [:sofa])
+    :clears_and_feeds_sofa => save_after([at_par(:sofa)])
+    :clears_and_shows_crate => save_after([shown_crate])
+    :starts_over_and_feeds_sofa => save_after([at_par(:sofa)], feast_id: "new")
   }
 }
 
@@ -41,23 +42,17 @@ fn entries_left_by(change: Change) -> List<Text> {
   }
 }
 
-fn clear_all_but_the_saves(tab: BrowserTab) {
-  for key in tab.stored_keys(:local) {
-    if key != "belly" { tab.store(:local, key, none, is_heard: false) }
-  }
-}
-
 // The tab can only find how things ended, and not the steps between.
 fn sleep_through(tab: BrowserTab, change: Change, is_heard: Bool) {
   is_cleared = change != :starts_over_and_feeds_sofa
   if is_cleared { clear_all_but_the_saves(tab) }
-  tab.store(:unsent, "belly", save_left_by(change), is_heard: is_heard)
-  if is_cleared { tab.store(:local, "belly", none, is_heard: is_heard) }
+  store_save(tab, save_left_by(change), is_heard: is_heard)
+  if is_cleared { store_old_save(tab, none, is_heard: is_heard) }
 }
 
 test "no meal or best comes back, though the sleeper was about to feed it again" {
   set_time_limit(120s)
-  tab = open_with_crate(each(Past.all))
+  tab = open_sleeper(each(Past.all))
   tab.click(serve_crate)
   expect verdict(tab).starts_with("It fits")
   change = each(Change.all)
@@ -71,7 +66,7 @@ test "no meal or best comes back, though the sleeper was about to feed it again"
 
 test "a sleeper that hears nothing, and feeds another meal, adds only that" {
   set_time_limit(120s)
-  tab = open_with_crate(each(Past.all))
+  tab = open_sleeper(each(Past.all))
   tab.click("Serve Wedge of cheese")
   change = each(Change.all)
   sleep_through(tab, change, is_heard: false)
@@ -85,21 +80,21 @@ test "a sleeper that hears nothing, and feeds another meal, adds only that" {
 
 test "after a clearing, the sleeper still puts back a new meal that's saved over" {
   set_time_limit(120s)
-  tab = open_with_crate(each(Past.all))
+  tab = open_sleeper(each(Past.all))
   tab.click("Serve Wedge of cheese")
   sleep_through(tab, :clears, is_heard: each(true, false))
   tab.click("Show me")
   finish_gulp()
-  tab.store(:unsent, "belly", save_after([:sofa]))
+  store_save(tab, save_after([at_par(:sofa)]))
   expect belly_list(tab) == ["Sofa", "Wedge of cheese"]
 }
 
 test "a sleeper that hears first of the old save's clearing doesn't bring back the new one" {
-  tab = open_with_crate(:saved_in_old_place)
-  tab.store(:unsent, "belly", save_after([:tea_crate, :anchor]))
+  tab = open_sleeper(:saved_in_old_place)
+  store_save(tab, save_after([at_par(:tea_crate), at_par(:anchor)]))
   clear_all_but_the_saves(tab)
-  tab.store(:unsent, "belly", save_after([:sofa]), is_heard: false)
-  tab.store(:local, "belly", none)
+  store_save(tab, save_after([at_par(:sofa)]), is_heard: false)
+  store_old_save(tab, none)
   tab.click("Show me")
   finish_gulp()
   expect belly_list(tab) == ["Sofa", "Wedge of cheese"]

@@ -1,6 +1,7 @@
 import test_tabs { wait }
 import ./helpers {
-  feed, fit_crate, open_after, open_game, press_times, serve_crate, turn_crate_end_on, verdict,
+  at_par, feed, fit_crate, open_game, press_times, save_after, serve_crate, turn_crate_end_on,
+  verdict,
 }
 
 type Listener {}
@@ -42,7 +43,7 @@ test "each meal that comes back fitting has its chime" {
 
 test "a second helping chimes as it fits, and has the usual gulp" {
   set_time_limit(120s)
-  tab = open_after([:tea_crate])
+  tab = open_game(save_after([at_par(:tea_crate)]))
   tab.click(serve_crate)
   tab.press("w")
   expect pitches_heard() == [880.0]

@@ -25,12 +25,10 @@ test "Show me earns no stars" {
 }
 
 test "an earlier version's entries are bests, unless they were shown" {
-  tab = open_game()
   save =
     `{"contents":[{"meal":"tea_crate","pose":{"up":-100}},{"meal":"quartz","pose":{"up":-464}},`
       + `{"meal":"sea_chest","pose":{"up":-184},"was_shown":true}]}`
-  tab.store(if each(true, false) { :local } else { :unsent }, "belly", save)
-  tab.reload()
+  tab = if each(true, false) { open_game(old_save: save) } else { open_game(save) }
   expect tab.texts(css(".best"))
     == ["Best 4.2 mm two stars", "Best 4.4 mm three stars", "no stars yet"]
   expect tab.count(css(".swallowed .earned")) == 5 and tally(tab).ends_with(" 5 of 36 stars")

@@ -2,9 +2,9 @@
 import random
 import test_tabs { BrowserTab, css, role, wait }
 import ./helpers {
-  belly_list, entries, feed, finish_gulp, first_verdict, fit_crate, new_feast, open_game, overhang,
+  at_par, belly_list, entries, feed, finish_gulp, first_verdict, fit_crate, open_game, overhang,
   pixel_of, point_at, press_keys, report, save_after, saved_list, serve_crate, served,
-  showing_verdict, shown_warning, stage, start_over, tally, verdict,
+  showing_verdict, shown_crate, shown_warning, stage, start_over, store_save, tally, verdict,
 }
 
 with test_tabs
@@ -201,8 +201,8 @@ test "a pose that Show me found earns nothing, whatever is done between Stop and
       tab.click("Stop")
     }
     else => {
-      tab.store(:unsent, "belly", save_after([]))
-      tab.store(:unsent, "belly", none)
+      store_save(tab, save_after([]))
+      store_save(tab, none)
     }
   }
 
@@ -217,7 +217,7 @@ test "a meal is the player's own after Reset or Start over, or if Show me never 
   tab = open_stopped_after(if way == "unmoved" { 0s } else { 500ms })
   if way == "Reset" { tab.click("Reset") }
   if way == "Start over" {
-    tab.store(:unsent, "belly", save_after([:sofa]))
+    store_save(tab, save_after([at_par(:sofa)]))
     start_over(tab)
   }
 
@@ -270,8 +270,7 @@ test "a second helping never starts from where Show me was stopped, and earns it
   set_time_limit(120s)
   tab = open_stopped_after(until_it_rests)
   if each(false, true) {
-    other = `{"contents":[{"meal":"tea_crate","pose":{"up":-531},"was_shown":true}]}`
-    tab.store(:unsent, "belly", other, is_heard: each(false, true))
+    store_save(tab, save_after([shown_crate]), is_heard: each(false, true))
   }
 
   finish_gulp()
@@ -369,10 +368,10 @@ test "in any play, a meal says that it counts as shown just when it would go dow
         is_helped = false
       }
       :start_afresh => {
-        tab.store(:unsent, "belly", new_feast(round))
+        store_save(tab, save_after([], feast_id: "feast {round}"))
         is_helped = false
       }
-      :clear_data => tab.store(:unsent, "belly", none)
+      :clear_data => store_save(tab, none)
     }
 
     expect is_warned(tab) == is_helped
