@@ -1,6 +1,7 @@
 import test_tabs { BrowserTab, TestColor, css, wait }
 import ./helpers {
-  belly_list, color_at, first_verdict, open_game, press_times, stage, turn_crate_end_on, verdict,
+  belly_list, color_at, first_verdict, open_game, press_times, stage, turn_crate_end_on,
+  until_report, verdict,
 }
 
 with test_tabs
@@ -89,7 +90,7 @@ test "sound and reduced motion change nothing that's swallowed or reported" {
 
   tab.click("Next meal")
   tab.click("Show me")
-  wait(6s)
+  wait(until_report)
   expect verdict(tab) == "Narrowest clearance: 5.3 mm"
   tab.reload()
   expect tab.texts(css(".swallowed li")) == [

@@ -1,7 +1,7 @@
 import test_tabs { css, wait }
 import ./helpers {
   at_par, belly_list, crate_at, entries, first_verdict, fit_crate, open_game, point_at, save_after,
-  saved_text, served, start_over, store_save, verdict,
+  saved_text, served, start_over, store_save, until_report, verdict,
 }
 import ./rules/meals { Meal }
 
@@ -12,7 +12,7 @@ test "the last meal leads to the ending, which sums up the feast" {
   tab = open_game(save_after(Meal.all[1..].map(at_par)))
   tab.set_frame_rate(4)
   tab.click("Show me")
-  wait(7s)
+  wait(until_report)
   tab.click("Admire the fish")
   expect tab.texts(css(".ending dt"))
     == ["Swallowed", "Fitted by you", "Earned", "Tightest: Grand piano"]

@@ -3,7 +3,7 @@ import test_tabs { css, role, wait }
 import ./helpers {
   at_par, bad_save, belly_list, entries, first_verdict, fit_crate, open_game, pixel_of, point_at,
   press_times, save_after, saved_list, saved_text, served, stage, start_over, store_save,
-  turn_crate_end_on, verdict,
+  turn_crate_end_on, until_gulp, verdict,
 }
 
 with test_tabs
@@ -184,7 +184,7 @@ test "each meal that either tab swallows is listed once, however stale the other
     if dice.below(2) == 0 {
       tab.click("Serve {meal.title}")
       tab.click("Show me")
-      wait(4s)
+      wait(until_gulp)
     } else {
       if dice.below(3) == 0 { theirs = saved_list(tab).map(item => item.meal) }
       theirs.push(meal)
@@ -266,7 +266,7 @@ test "a meal that couldn't be saved is still listed after the next one" {
   tab.press("enter")
   tab.set_storage_full(each(true, false))
   tab.press_in("Show me", "enter")
-  wait(4s)
+  wait(until_gulp)
   expect belly_list(tab) == ["Sofa", "Tea crate", "Wedge of cheese"]
 }
 

@@ -118,6 +118,12 @@ pub fn feed(tab: BrowserTab) {
 // Long enough for a meal to rest and go down, even at one frame a second.
 pub fn finish_gulp() { wait(5s) }
 
+// How long it is from a press of Show me until the gulp has begun, and until the report. It glides
+// for 1.6 s and rests for 0.7 s, and the gulp takes 2.4 s. A glide or a gulp begins and ends on a
+// frame, so these leave enough for one frame a second.
+pub const until_gulp = 4s
+pub const until_report = 7s
+
 // Opens a new game, and plays it as far as the report on the crate, which has 0.5 mm to spare.
 pub fn open_with_crate_eaten() -> BrowserTab {
   tab = open_game()

@@ -2,7 +2,7 @@ import test_tabs { BrowserTab, TestColor, css, wait }
 import vectors { vec2, vec3 }
 import ./helpers {
   belly_list, color_at, first_verdict, fit_crate, hint_picture, open_game, saved_list, start_over,
-  turn_crate_end_on, verdict,
+  turn_crate_end_on, until_gulp, until_report, verdict,
 }
 import ./plain_geometry { beyond, hull_of, place_of }
 import ./rules/belly { Swallowed }
@@ -105,7 +105,7 @@ test "each serving begins with the hint off, and the tool stays as it is until a
   tab = open_game()
   tab.set_frame_rate(2)
   for label in ["Nudge", "Hint", "Show me"] { tab.click(label) }
-  wait(7s)
+  wait(until_report)
   tab.click("Try again")
   expect not is_pressed(tab, "Hint") and is_pressed(tab, "Nudge")
   expect tab.texts(css(".advice")) == ["Make all the room you can, then press Feed."]
@@ -121,6 +121,8 @@ test "each serving begins with the hint off, and the tool stays as it is until a
 test "Show me feeds the stored pose, even if F is pressed meanwhile, and the list says so" {
   tab = open_game()
   tab.click("Show me")
+
+  // At ten frames a second, it's resting after the first wait, and is down after the second.
   wait(1900ms)
   tab.press("f")
   wait(4s)
@@ -149,7 +151,7 @@ test "Show me feeds all twelve meals, each once, and leaves the earlier entries 
   for meal in Meal.all.reversed() {
     tab.click("Serve {meal.title}")
     tab.click("Show me")
-    wait(4s)
+    wait(until_gulp)
     expected.push(Swallowed { meal, pose: stored_pose(meal), was_shown: true })
     expect verdict(tab) == "Down it goes…" and saved_list(tab) == expected
   }

@@ -3,7 +3,7 @@ import random
 import test_tabs { BrowserTab, css, wait }
 import ./helpers {
   at_par, belly_list, first_verdict, fit_crate, open_game, press_times, save_after, served,
-  showing_verdict, start_over, store_save, turn_crate_end_on, verdict,
+  showing_verdict, start_over, store_save, turn_crate_end_on, until_gulp, until_report, verdict,
 }
 import ./rules/meals { Meal }
 
@@ -49,7 +49,7 @@ test "a meal that's left during Show me comes back as it was before" {
   expect verdict(tab) == showing_verdict
   tab.click("Serve Sofa")
   tab.set_frame_rate(1)
-  wait(5s)
+  wait(until_report)
   tab.click("Serve Tea crate")
   wait(1s)
   expect verdict(tab) == turned_verdict and belly_list(tab).is_empty()
@@ -94,7 +94,7 @@ test "the next meal comes back as it was left, until Start over" {
   tab = open_with_crate_turned()
   tab.click("Serve The Great Shard")
   tab.click("Show me")
-  wait(7s)
+  wait(until_report)
   tab.click("Next meal")
   expect served(tab) == "Tea crate" and verdict(tab) == turned_verdict
   start_over(tab)
@@ -122,7 +122,7 @@ test "another tab's Start over puts back the meal on show and the rest, and call
   if each(false, true) { tab.click("Show me") }
 
   start_over(other)
-  wait(4s)
+  wait(until_gulp)
   expect served(tab) == "Sofa" and verdict(tab) == sofa_as_served and belly_list(tab).is_empty()
   tab.click("Serve Tea crate")
   expect verdict(tab) == first_verdict
@@ -134,14 +134,9 @@ test "a Start over that this tab only learns of by saving puts the poses back to
   tab.click("Serve The Great Shard")
   tab.click("Show me")
   is_refused = each(false, true)
-  save = if is_refused {
-    save_after([at_par(:great_shard)], feast_id: "new")
-  } else {
-    save_after([], feast_id: "new")
-  }
-
+  save = save_after(if is_refused { [at_par(:great_shard)] } else { [] }, feast_id: "new")
   store_save(tab, save, is_heard: false)
-  wait(7s)
+  wait(until_report)
   if not is_refused { tab.click("Next meal") }
   expect served(tab) == "Tea crate" and verdict(tab) == first_verdict
 }
@@ -156,7 +151,7 @@ test "another tab's meal, or clearing the site's data, isn't taken for a Start o
   other.set_frame_rate(1)
   other.click("Serve Sofa")
   other.click("Show me")
-  wait(4s)
+  wait(until_gulp)
   expect belly_list(tab) == ["Sofa"] and verdict(tab) == turned_verdict
   store_save(tab, none)
   expect belly_list(tab).is_empty() and verdict(tab) == turned_verdict

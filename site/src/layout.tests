@@ -4,7 +4,7 @@ import test_tabs { BoundingBox, BrowserTab, css, open_blank_tab, role, wait }
 import ./helpers {
   at_par, bad_save, color_at, feed, finish_gulp, first_verdict, fit_crate, flag_red, hint_picture,
   open_game, pixel_of, press_keys, save_after, serve_crate, showing_verdict, shown_warning, stage,
-  store_save, verdict,
+  store_save, until_report, verdict,
 }
 import ./plain_geometry { place_of }
 import ./rules/meals { Meal }
@@ -115,7 +115,7 @@ test "a phone that's held sideways has a large mouth and all that's needed in si
   }
 
   tab.click("Show me")
-  wait(9s)
+  wait(until_report)
   expect verdict(tab) == "Narrowest clearance: 8.2 mm"
   expect out_of_sight(tab, [stage, css(".verdict"), "Next meal"], width, height) == []
 }
@@ -136,7 +136,7 @@ test "on any phone that's held sideways, every meal can be played without scroll
   }
 
   tab.click("Show me")
-  wait(9s)
+  wait(until_report)
   for (width, height) in phones {
     tab.resize(width, height)
     expect out_of_sight(tab, for_play + ["Next meal"], width, height) == []

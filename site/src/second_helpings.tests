@@ -3,7 +3,7 @@ import test_tabs { css, role, wait }
 import ./helpers {
   at_par, entries, feed, finish_gulp, first_verdict, fit_crate, hint_picture, open_game,
   open_with_crate_eaten, press_keys, press_times, report, save_after, serve_crate, served,
-  shown_crate, start_over, tally, verdict,
+  shown_crate, start_over, tally, until_report, verdict,
 }
 import ./rules/meals { Meal }
 
@@ -89,7 +89,7 @@ test "a meal that was shown comes back in its first pose, and stays listed as sh
   tab = open_game()
   tab.set_frame_rate(2)
   tab.click("Show me")
-  wait(7s)
+  wait(until_report)
   tab.click("Try again")
   expect verdict(tab) == first_verdict and tab.is_disabled("Show me")
   tab.click("Hint")
@@ -108,7 +108,7 @@ test "a second helping has advice of its own, which Hint replaces with the clue"
   tab = open_game()
   tab.set_frame_rate(2)
   tab.click("Show me")
-  wait(7s)
+  wait(until_report)
   tab.click("Try again")
   expect tab.texts(css(".advice")) == [helping_advice] and tab.is_disabled("Show me")
   tab.click("Hint")

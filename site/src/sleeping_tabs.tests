@@ -1,8 +1,9 @@
 // Nothing from before a Start over or a clearing comes back from a tab that slept through it.
-import test_tabs { BrowserTab }
+import test_tabs { BrowserTab, wait }
 import ./helpers {
   at_par, belly_list, clear_all_but_the_saves, entries, finish_gulp, open_game,
-  open_with_crate_eaten, save_after, serve_crate, shown_crate, store_old_save, store_save, verdict,
+  open_with_crate_eaten, save_after, serve_crate, shown_crate, store_old_save, store_save,
+  until_report, verdict,
 }
 
 with test_tabs
@@ -71,7 +72,7 @@ test "a sleeper that hears nothing, and feeds another meal, adds only that" {
   change = each(Change.all)
   sleep_through(tab, change, is_heard: false)
   tab.click("Show me")
-  finish_gulp()
+  wait(until_report)
   expected = entries_left_by(change) + ["Wedge of cheese shown 5.3 mm to spare no stars yet"]
   expect entries(tab) == expected
   tab.reload()
@@ -84,7 +85,7 @@ test "after a clearing, the sleeper still puts back a new meal that's saved over
   tab.click("Serve Wedge of cheese")
   sleep_through(tab, :clears, is_heard: each(true, false))
   tab.click("Show me")
-  finish_gulp()
+  wait(until_report)
   store_save(tab, save_after([at_par(:sofa)]))
   expect belly_list(tab) == ["Sofa", "Wedge of cheese"]
 }
@@ -96,6 +97,6 @@ test "a sleeper that hears first of the old save's clearing doesn't bring back t
   store_save(tab, save_after([at_par(:sofa)]), is_heard: false)
   store_old_save(tab, none)
   tab.click("Show me")
-  finish_gulp()
+  wait(until_report)
   expect belly_list(tab) == ["Sofa", "Wedge of cheese"]
 }

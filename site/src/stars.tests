@@ -1,5 +1,5 @@
 import test_tabs { css, role, wait }
-import ./helpers { entries, fit_crate, open_game, report, tally }
+import ./helpers { entries, fit_crate, open_game, report, tally, until_report }
 
 with test_tabs
 
@@ -18,7 +18,7 @@ test "Show me earns no stars" {
   tab = open_game()
   tab.set_frame_rate(2)
   tab.click("Show me")
-  wait(7s)
+  wait(until_report)
   expect report(tab) == ["Narrowest clearance: 8.2 mm", "No stars yet"]
   expect entries(tab) == ["Tea crate shown 8.2 mm to spare no stars yet"]
   expect tally(tab) == "1 of 12 meals · 0.36 liters · 0 of 36 stars"

@@ -4,7 +4,8 @@ import test_tabs { BrowserTab, css, role, wait }
 import ./helpers {
   at_par, belly_list, entries, feed, finish_gulp, first_verdict, fit_crate, open_game, overhang,
   pixel_of, point_at, press_keys, report, save_after, saved_list, serve_crate, served,
-  showing_verdict, shown_crate, shown_warning, stage, start_over, store_save, tally, verdict,
+  showing_verdict, shown_crate, shown_warning, stage, start_over, store_save, tally, until_report,
+  verdict,
 }
 
 with test_tabs
@@ -37,7 +38,7 @@ test "Stop leaves the meal where it has got to, for the usual controls" {
   stopped = verdict(tab)
   expect 15.0 < overhang(tab) < 35.0 and not tab.is_visible("Stop")
   expect ["Reset", "Hint", "Show me"].all(label => tab.is_enabled(label))
-  wait(5s)
+  wait(until_report)
   expect verdict(tab) == stopped
   tab.press("a")
   expect verdict(tab) != stopped
@@ -61,7 +62,7 @@ test "Show me goes on from where it was stopped, and the meal is listed once, as
   expect 0.0 < overhang(tab) < halfway
   tab.set_frame_rate(2)
   tab.click("Show me")
-  wait(7s)
+  wait(until_report)
   expect report(tab) == ["Narrowest clearance: 8.2 mm", "No stars yet"]
   expect entries(tab) == [crate_as_shown]
 }
@@ -82,7 +83,7 @@ test "a key that's pressed before the meal has moved makes its usual move, and S
   for _ in 0..2 {
     expect verdict(tab) == "7 corners stick out, the worst by 39.2 mm"
     expect tally(tab).starts_with("0 of 12 meals")
-    wait(5s)
+    wait(until_report)
   }
 }
 
@@ -152,7 +153,7 @@ test "the fish waits for a meal that's caught in the stored pose to be let go" {
   point_at(tab, 0.0, 0.0)
   tab.pointer_down()
   tab.set_frame_rate(2)
-  wait(5s)
+  wait(until_report)
   expect verdict(tab) == "It fits! Let go." and belly_list(tab).is_empty()
   tab.pointer_up()
   wait(1s)
@@ -255,7 +256,7 @@ test "another tab's meal leaves a stopped one alone, and its Start over gives it
   other.set_frame_rate(1)
   other.click("Serve Sofa")
   other.click("Show me")
-  finish_gulp()
+  wait(until_report)
   expect belly_list(tab) == ["Sofa"] and verdict(tab) == stopped
 
   start_over(other)
@@ -326,12 +327,18 @@ type Step =
   | start_afresh
   | clear_data
 
+type Takeover = by_stop | by_press | by_key
+
 // Each way of taking over ends with the crate 12 mm above its stored pose, where it sticks out.
-fn take_over(tab: BrowserTab, way: Int) {
+fn take_over(tab: BrowserTab, way: Takeover) {
   tab.click("Show me")
-  wait(2200ms)
-  if way == 0 { tab.click("Stop") }
-  if way == 1 { tab.click(stage) }
+  wait(until_it_rests)
+  match way {
+    :by_stop => tab.click("Stop")
+    :by_press => tab.click(stage)
+    :by_key => {}
+  }
+
   press_keys(tab, "w w w w w w")
 }
 
@@ -345,7 +352,7 @@ test "in any play, a meal says that it counts as shown just when it would go dow
     // Taking over is three times as likely as each other step.
     match Step.all[max(dice.below(9) - 2, 0)] {
       :take_over => {
-        take_over(tab, dice.below(3))
+        take_over(tab, Takeover.all[dice.below(Takeover.all.size)])
         is_helped = true
       }
       :stop_at_once => {
