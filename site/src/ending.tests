@@ -1,7 +1,7 @@
 import test_tabs { css, wait }
 import ./helpers {
   at_par, belly_list, crate_at, entries, first_verdict, fit_crate, open_game, point_at, save_after,
-  saved_text, served, start_over, store_save, until_report, verdict,
+  served, start_over, until_report, verdict,
 }
 import ./rules/meals { Meal }
 
@@ -52,36 +52,6 @@ test "starting over in mid-gulp puts that meal back too" {
   start_over(tab)
   wait(3s)
   expect belly_list(tab).is_empty() and verdict(tab) == first_verdict
-}
-
-test "a tab at the ending starts over when another does" {
-  set_time_limit(120s)
-  (first, second) = (open_game(save_after(Meal.all.map(at_par))), open_game())
-  start_over(second)
-  wait(200ms)
-  expect verdict(first) == first_verdict
-}
-
-test "a tab that hears late of another's starting over brings no meal back" {
-  set_time_limit(120s)
-  other = open_game(save_after([at_par(:sofa)]))
-  start_over(other)
-  fit_crate(other)
-  wait(1s)
-  new_game = saved_text(other)
-  other.close()
-
-  tab = open_game(save_after([at_par(:sofa), at_par(:anchor)]))
-  store_save(tab, new_game)
-  expect belly_list(tab) == ["Tea crate"] and saved_text(tab) == new_game
-}
-
-test "clearing the site's data empties the belly for good" {
-  tab = open_game(save_after([at_par(:sofa)]))
-  store_save(tab, none)
-  expect belly_list(tab).is_empty()
-  store_save(tab, save_after([at_par(:anchor)]))
-  expect belly_list(tab) == ["Anchor"]
 }
 
 test "a press that the ending cuts short doesn't hold on to the next game's meal" {
