@@ -87,7 +87,7 @@ view Feeding() {
       <h2>{game.meal.title}</h2>
       <p class="measures muted">
         <span class="span">"{game.meal.solid().span().to_fixed(0)} mm from end to end"</span>
-        <span class="par">"Par {wording.tenths(score.par(game.meal))}"</span>
+        <span class="par">"Par {wording.from_tenths(score.par(game.meal))}"</span>
       </p>
       <Advice/>
       <HintPicture/>

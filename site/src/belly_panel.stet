@@ -32,10 +32,10 @@ pub view BellyPanel() {
             <Thumbnail meal={item.meal}/>
             <span class="title">{item.meal.title}</span>
             if item.was_shown { <span class="badge">"shown"</span> }
-            <span class="clearance"><b>{wording.clearance(item)}</b>" to spare"</span>
+            <span class="clearance"><b>{wording.clearance_text(item)}</b>" to spare"</span>
             <span class="best">
               if game.eaten.best(item.meal) is some(best) {
-                <span>"Best {wording.tenths(best)}"</span>
+                <span>"Best {wording.from_tenths(best)}"</span>
               }
               <Stars count={game.eaten.stars(item.meal)}/>
             </span>

@@ -32,7 +32,7 @@ pub view Ending() {
       <div><dt>"Fitted by you"</dt><dd>"{@unaided} of {@contents.size}"</dd></div>
       <div><dt>"Earned"</dt><dd>{wording.total_stars(game.eaten)}</dd></div>
       if game.eaten.tightest() is some(item) {
-        <div><dt>"Tightest: {item.meal.title}"</dt><dd>{wording.clearance(item)}</dd></div>
+        <div><dt>"Tightest: {item.meal.title}"</dt><dd>{wording.clearance_text(item)}</dd></div>
       }
     </dl>
   </section>

@@ -8,11 +8,11 @@ import ./wording
 
 live message = match game.phase {
   :aiming if game.can_swallow => if hand.is_holding { "It fits! Let go." } else { "It fits!" }
-  :aiming if game.can_feed => "It fits, with {wording.tenths(game.clearance)} to spare"
+  :aiming if game.can_feed => "It fits, with {wording.from_tenths(game.clearance)} to spare"
   :aiming => wording.sticking_out(game.flagged.size, game.overhang)
   :showing => "Like this… Grab it to take over"
   :gulping => "Down it goes…"
-  :reporting => "Narrowest clearance: {wording.tenths(game.clearance)}"
+  :reporting => "Narrowest clearance: {wording.from_tenths(game.clearance)}"
   :full => "There's nothing left to swallow."
 }
 
@@ -61,11 +61,11 @@ view Standing() {
   <p class="standing">
     if game.best is some(best) {
       <b>
-        if game.is_new_best { "New best" } else { "Your best is {wording.tenths(best)}" }
+        if game.is_new_best { "New best" } else { "Your best is {wording.from_tenths(best)}" }
       </b>
       <Stars count={game.eaten.stars(game.meal)}/>
       if score.next_goal(game.meal, best) is some(goal) {
-        <span>"{wording.tenths(goal.clearance)} for {wording.stars(goal.stars)}"</span>
+        <span>"{wording.from_tenths(goal.clearance)} for {wording.stars(goal.stars)}"</span>
       }
     } else {
       <b>"No stars yet"</b>

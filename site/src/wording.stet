@@ -19,11 +19,13 @@ pub fn sticking_out(corners: Int, overhang: F64) -> Text {
 expect sticking_out(1, 2.0) == "1 corner sticks out, by 2.0 mm"
 expect sticking_out(3, 12.5) == "3 corners stick out, the worst by 12.5 mm"
 
-pub fn tenths(count: Int) -> Text { millimeters(F64(count) / 10.0) }
+pub fn from_tenths(count: score.Tenths) -> Text { millimeters(F64(count) / 10.0) }
 
-expect [0, 1, 41].map(tenths) == ["under 0.1 mm", "0.1 mm", "4.1 mm"]
+expect [0, 1, 41].map(from_tenths) == ["under 0.1 mm", "0.1 mm", "4.1 mm"]
 
-pub fn clearance(item: Swallowed) -> Text { tenths(score.clearance(item.meal, item.pose)) }
+pub fn clearance_text(item: Swallowed) -> Text {
+  from_tenths(score.clearance(item.meal, item.pose))
+}
 
 pub table stars(count: score.Stars) -> Str {
   0    => "no stars yet"

@@ -5,8 +5,8 @@ import ./rules/pose { Pose }
 test "a clearance that's just past a half rounds up" {
   // The crate's corner is at (25, 26.34), which is (456 - 5 × 25 - 12 × 26.34) / 13 = 1.148 mm from
   // the upper right lip. A hundredth lower, that's 1.157 mm.
-  expect clearance(Swallowed { meal: :tea_crate, pose: Pose { up: 234 } }) == "1.1 mm"
-  expect clearance(Swallowed { meal: :tea_crate, pose: Pose { up: 233 } }) == "1.2 mm"
+  expect clearance_text(Swallowed { meal: :tea_crate, pose: Pose { up: 234 } }) == "1.1 mm"
+  expect clearance_text(Swallowed { meal: :tea_crate, pose: Pose { up: 233 } }) == "1.2 mm"
 }
 
 test "every clearance is given to the nearest tenth of a millimeter" {
@@ -19,7 +19,7 @@ test "every clearance is given to the nearest tenth of a millimeter" {
     actual = gaps.min() else panic("a meal has corners")
     if actual < 0.101 { break }
 
-    reported = clearance(Swallowed { meal, pose: held })
+    reported = clearance_text(Swallowed { meal, pose: held })
     figure = reported.cut(' ').0.to_float() else panic("there's no figure")
     expect figure.is_near(actual, 0.05 + 1e-9)
     held.up += 1

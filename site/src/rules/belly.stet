@@ -2,27 +2,12 @@
 import json { Json }
 import ./fit
 import ./meals { Meal }
-import ./mouth { lips }
 import ./pose { Pose }
 import ./score
 
 // A meal, and how it was held as it went down. `was_shown` says that the page found the pose.
 pub data Swallowed { key meal: Meal, pose: Pose, was_shown: Bool = false }
 pub Swallowed is Json
-
-pub fn Swallowed.clearance(self) -> fit.Gap {
-  // It's the narrowest gap of this meal, in the pose that it went down in.
-  claim @meal.solid().corners.has(result.corner) and lips.has(result.lip)
-  claim result.width == result.lip.gap_to(@pose.project(result.corner))
-  claim every corner in @meal.solid().corners {
-    every lip in lips { result.width <= lip.gap_to(@pose.project(corner)) }
-  }
-
-  // Nothing that went down is reported to have overlapped a lip.
-  claim if @meal.fits(@pose) { result.width >= 0 }
-
-  fit.narrowest_gap(@meal.solid().corners, @pose)
-}
 
 // Starting over begins a new feast, which tells an emptied belly from one that has lost a meal.
 pub type Belly {
@@ -78,8 +63,8 @@ pub fn Belly.best_pose(self, meal: Meal) -> Pose? {
     else @contents.first_where(item => item.meal == meal and not item.was_shown)?.pose
 }
 
-// That clearance, in tenths of a millimeter.
-pub fn Belly.best(self, meal: Meal) -> Int? { score.clearance(meal, try @best_pose(meal)) }
+// The clearance of that pose.
+pub fn Belly.best(self, meal: Meal) -> score.Tenths? { score.clearance(meal, try @best_pose(meal)) }
 
 // Where a meal starts from, and where Reset puts it.
 pub fn Belly.starting_pose(self, meal: Meal) -> Pose { @best_pose(meal) else meal.first_pose() }
@@ -215,4 +200,16 @@ pub fn Belly.total_stars(self) -> Int { @contents.sum(item => Int(@stars(item.me
 
 pub fn Belly.liters(self) -> F64 { @contents.sum(item => item.meal.solid().liters) }
 
-pub fn Belly.tightest(self) -> Swallowed? { @contents.min_by(item => item.clearance().width) }
+// The entry that had the least room. Two may be listed with the same clearance, which is in tenths,
+// so this compares their gaps, which are in hundredths.
+pub fn Belly.tightest(self) -> Swallowed? {
+  claim (result is none) == @contents.is_empty()
+  claim if result is some(found) {
+    spec least = fit.narrowest_gap(found.meal.solid().corners, found.pose).width
+    @contents.has(found) and least >= 0 and every item in @contents {
+      least <= fit.narrowest_gap(item.meal.solid().corners, item.pose).width
+    }
+  }
+
+  @contents.min_by(item => fit.narrowest_gap(item.meal.solid().corners, item.pose).width)
+}

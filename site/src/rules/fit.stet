@@ -20,10 +20,13 @@ pub fn flagged(corners: [Corner], held: Pose) -> List<Corner> {
   corners.filter(corner => sticks_out(held.project(corner)))
 }
 
-// The gap between one corner and one lip, in hundredths of a millimeter.
-pub data Gap { corner: Corner, lip: mouth.Lip, width: Int }
+// A gap is measured in hundredths of a millimeter, rounded down.
+pub type Hundredths = Int
 
-// The narrowest clearance of a solid that fits. For one that doesn't, its width is negative.
+// The gap between one corner and one lip.
+pub data Gap { corner: Corner, lip: mouth.Lip, width: Hundredths }
+
+// Where a solid has the least room. If it doesn't fit, that gap's width is negative.
 pub fn narrowest_gap(corners: [Corner], held: Pose) -> Gap {
   require not corners.is_empty()
   claim corners.has(result.corner) and lips.has(result.lip)

@@ -1,5 +1,5 @@
 test "a gap counts as the tenth that it's shown as" {
-  expect [0, 5, 9, 10, 14, 15, 404, 405].map(tenths) == [0, 0, 0, 1, 1, 2, 40, 41]
+  expect [0, 5, 9, 10, 14, 15, 404, 405].map(to_tenths) == [0, 0, 0, 1, 1, 2, 40, 41]
 }
 
 test "the crate has two stars from 4.1 mm and three from 6.6 mm, even past its par of 8.2" {
