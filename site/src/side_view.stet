@@ -1,11 +1,12 @@
 // The view from the side, where a meal is seen to slide in and stretch the belly.
 import browser
-import ./art/brush
+import ./art/animation { animate }
+import ./art/brush { Pen }
 import ./art/camera { Camera }
 import ./art/profile
-import ./art/sea
 import ./art/stomach { Placed, place }
 import ./game
+import ./rules/pose { Vec2 }
 
 live placed: List<Placed> = place_meals()
 live skin = stomach.skin_around(@placed)
@@ -27,22 +28,11 @@ fn place_meals() -> List<Placed> {
   all
 }
 
-fn animate(canvas: HTMLCanvasElement) {
-  var previous: Camera? = none, last_frame = 0.0
-  loop {
-    seconds = (await Window.next_frame()) / 1000.0
-    sheet = brush.fresh_sheet(canvas) else continue
-    shot =
-      Camera.framing(@everything, 26.0, sheet.size).approached_from(previous, seconds - last_frame)
-    previous = shot
-    last_frame = seconds
+fn wanted_shot(pixels: Vec2) -> Camera { Camera.framing(@everything, 26.0, pixels) }
 
-    idle = brush.idle_time(seconds)
-    sea.draw_snow(sheet, idle)
-    sheet.look_through(shot)
-    grin = if game.phase == :full { 1.0 } else { brush.ease(game.gulp, 0.5, 0.58) }
-    profile.draw_profile(sheet.pen, @placed, @skin, grin, idle)
-  }
+fn draw(pen: Pen, seconds: F64) {
+  grin = if game.phase == :full { 1.0 } else { brush.ease(game.gulp, 0.5, 0.58) }
+  profile.draw_profile(pen, @placed, @skin, grin, seconds)
 }
 
 pub view SideView() {
@@ -52,6 +42,6 @@ pub view SideView() {
     class="side-view"
     role="img"
     aria-label="The fish from the side, with {@inside.with_noun("meal", "meals")} in its belly"
-    on.mount={await animate(element)}
+    on.mount={await animate(element, wanted_shot, (pen, _, seconds) => draw(pen, seconds))}
   ></canvas>
 }

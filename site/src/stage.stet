@@ -1,13 +1,13 @@
 // The head-on view, where the player holds a meal up to the mouth.
 import browser
 import vectors { vec2 }
+import ./art/animation { animate }
 import ./art/brush { Pen, ease }
 import ./art/camera { Camera }
 import ./art/face { Expression, draw_face }
 import ./art/facets { Facet, draw_facets, facets_of }
 import ./art/marks
 import ./art/outline { outline_of }
-import ./art/sea
 import ./game
 import ./hand
 import ./rules/meals { Meal, stored_pose }
@@ -16,26 +16,17 @@ import ./rules/pose { Pose, Vec2 }
 const ghosts: List<List<Vec2>> =
   Meal.all.map(meal => outline_of(facets_in(meal, stored_pose(meal))))
 
-// This is none until the first frame.
-var last_shot: Camera? = none
+// How many pixels a millimeter covered in the latest frame. It's none until the first.
+var zoom: F64? = none
 
-fn animate(canvas: HTMLCanvasElement) {
+fn run_stage(canvas: HTMLCanvasElement) {
   // If the last canvas was removed during a press, it never heard that press end.
   hand.release_all()
 
-  var last_frame = 0.0
-  loop {
-    seconds = (await Window.next_frame()) / 1000.0
-    sheet = brush.fresh_sheet(canvas) else continue
-    shot = wanted_shot(sheet.size).approached_from(@last_shot, seconds - last_frame)
-    @last_shot = shot
-    last_frame = seconds
-
-    idle = brush.idle_time(seconds)
-    sea.draw_snow(sheet, idle)
-    sheet.look_through(shot)
-    draw(sheet.pen, 1.0 / shot.zoom, idle)
-  }
+  await animate(canvas, wanted_shot, (pen, shot, seconds) => {
+    @zoom = shot.zoom
+    draw(pen, 1.0 / shot.zoom, seconds)
+  })
 }
 
 // The view is centered on the mouth and takes in the face. It backs away if a meal needs more room.
@@ -98,9 +89,9 @@ pub view Stage() {
     class.held={hand.is_holding}
     role="img"
     aria-label="{game.meal.title}, seen head-on against the fish's mouth"
-    on.mount={await animate(element)}
+    on.mount={await run_stage(element)}
     on.pointerdown={if event.button == 0 { hand.press(event) }}
-    on.pointermove={if @last_shot is some(shot) { hand.drag(event, shot.zoom) }}
+    on.pointermove={if @zoom is some(zoom) { hand.drag(event, zoom) }}
     on.pointerup={hand.release(event)}
     on.pointercancel={hand.release(event)}
     on.contextmenu={hand.release_for_menu(event)}
