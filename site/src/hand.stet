@@ -36,13 +36,19 @@ fn current_footing() -> Footing {
   }
 }
 
-// What the drag began on. Once that has changed, the drag holds the meal but no longer moves it.
-var footing: Footing? = none
+// A drag that has lost its footing still holds the meal, but no longer moves it.
+type Drag = not_begun | begun_on(Footing) | lost_footing
+
+var latest_drag = Drag.not_begun
 
 pub fn press(event: PointerEvent) {
   game.stop_showing()
-  if @footing != current_footing() { release_all() }
-  @footing = current_footing()
+
+  // A finger that's still down from before the stage moved was measured from another place. If it
+  // joined this drag, its next move would throw the meal.
+  drag_from_here = Drag.begun_on(current_footing())
+  if @latest_drag != drag_from_here { release_all() }
+  @latest_drag = drag_from_here
   @pointers.press(event)
 }
 
@@ -65,8 +71,11 @@ task release_on_leaving {
 
 // `zoom` is how many pixels a millimeter covers.
 pub fn drag(event: PointerEvent, zoom: F64) {
-  if @is_holding and @footing != current_footing() { @footing = none }
-  if @footing is none { return }
+  if not @is_holding { return }
+  if @latest_drag != :begun_on(current_footing()) {
+    @latest_drag = :lost_footing
+    return
+  }
 
   motion = @pointers.move(event) else return
   moved = vec2(motion.dx, -motion.dy) / zoom

@@ -14,7 +14,6 @@ table Move     | label: Str              | shortcut: Str {
   nudge_right  | "Nudge right"           | "d"
   nudge_up     | "Nudge up"              | "w"
   nudge_down   | "Nudge down"            | "s"
-  feed         | "Feed a second helping" | "f"
 }
 
 table Stride | prefix: Str | degrees: F64 | millimeters: F64 {
@@ -22,22 +21,34 @@ table Stride | prefix: Str | degrees: F64 | millimeters: F64 {
   fine       | "shift+"    | 0.5          | 0.2
 }
 
-fn commands(stride: Stride) -> List<Command<(Move, Stride)>> {
+type Order = move(Move, Stride) | feed
+
+fn move_commands(stride: Stride) -> List<Command<Order>> {
   Move.all.map(move => Command {
-    id: (move, stride),
+    id: Order.move(move, stride),
     label: move.label,
     keys: "{stride.prefix}{move.shortcut}",
   })
 }
 
-const all_commands = commands(:coarse) + commands(:fine)
+const feed_command = Command { id: Order.feed, label: "Feed a second helping", keys: "f" }
+const listed_commands = move_commands(:coarse) + [feed_command]
+
+// F works with Shift too, which the player may still be holding after a fine move.
+const all_commands =
+  listed_commands + move_commands(:fine) + [Command { ..feed_command, keys: "shift+f" }]
 
 var listener = shortcuts.Listener()
 
-fn command_for(event: KeyEvent) -> (Move, Stride)? { @listener.press(event, all_commands) }
-
 pub fn press(event: KeyEvent) {
-  (move, stride) = command_for(event) else return
+  order = @listener.press(event, all_commands) else return
+  match order {
+    :move(move, stride) => make_move(move, stride)
+    :feed => game.feed()
+  }
+}
+
+fn make_move(move: Move, stride: Stride) {
   (angle, distance) = (stride.degrees.to_radians(), stride.millimeters)
   match move {
     :tumble_left => game.turn(vec3(0.0, -angle, 0.0))
@@ -50,11 +61,10 @@ pub fn press(event: KeyEvent) {
     :nudge_right => game.nudge(vec2(distance, 0.0))
     :nudge_up => game.nudge(vec2(0.0, distance))
     :nudge_down => game.nudge(vec2(0.0, -distance))
-    :feed => game.feed()
   }
 }
 
 pub view KeyList() {
-  <shortcuts.Sheet commands={commands(:coarse)}/>
+  <shortcuts.Sheet commands={listed_commands}/>
   <p>"Hold Shift with a key that moves the meal, for a tenth of the step."</p>
 }
