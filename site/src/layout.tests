@@ -11,21 +11,32 @@ import ./rules/meals { Meal }
 
 with test_tabs
 
-// These include the smallest window of each layout in style.css.
-const windows = [
-  (320, 568), (390, 800), (544, 320), (667, 375), (844, 390), (895, 512), (896, 512), (900, 600),
-  (1280, 800), (1920, 1080),
-]
+const upright_phones = [(320, 568), (360, 640), (360, 700), (390, 800)]
+const sideways_phones = [(568, 320), (640, 360), (667, 375), (800, 390), (844, 390), (932, 430)]
+const desktops = [(900, 600), (900, 700), (1280, 800), (1920, 1080)]
+
+// These are just where one of the layouts in style.css gives way to another.
+const edges_of_layouts = [(544, 320), (895, 512), (896, 512)]
+
+const windows = upright_phones[..] + sideways_phones + desktops + edges_of_layouts
+
+// The smallest windows can't show everything at once. These are the ones that have to find room
+// for a large mouth, a second helping or a notice, along with all that's needed for play.
+const roomy_sideways_phones = [(667, 375), (800, 390)]
+const roomy_windows = roomy_sideways_phones[..] + [(390, 800), (900, 700), (1280, 800)]
 
 // Whatever shows, apart from the stage, what it's in, and a tooltip.
 const all_else = css("body *:not(#stage, :has(#stage), .floating-panel, .floating-panel *)")
 
+fn boxes_over_stage(tab: BrowserTab) -> List<BoundingBox> {
+  picture = tab.bounding_box(stage)
+  tab.bounding_boxes(all_else).filter(box => box.overlaps(picture))
+}
+
 fn expect_stage_uncovered(tab: BrowserTab) {
   for (width, height) in windows {
     tab.resize(width, height)
-    picture = tab.bounding_box(stage)
-    expect tab.bounding_boxes(all_else).filter(box => box.overlaps(picture)) == []
-    expect not tab.overflows_horizontally(css("html, .words"))
+    expect boxes_over_stage(tab) == [] and not tab.overflows_horizontally(css("html, .words"))
   }
 }
 
@@ -71,12 +82,13 @@ test "no meal's hint moves or resizes the stage, in any window" {
   }
 }
 
-// When the words lay over it, the stage was 883 by 585 pixels. Its tighter side sets the zoom.
-test "at 1280 by 800, giving the words a place costs the mouth a tenth at most, in any pose" {
+// The stage gets whatever room the words and buttons leave, and its tighter side sets the zoom. So
+// this keeps them from shrinking the mouth, for a wide meal or a tall one.
+test "in a laptop's window, the stage is at least 795 by 527 pixels" {
   tab = open_game()
   tab.resize(1280, 800)
   box = tab.bounding_box(stage)
-  expect box.width >= 0.9 * 883.2 and box.height >= 0.9 * 584.8
+  expect box.width >= 795.0 and box.height >= 527.0
 }
 
 const for_play = ["Tumble", "Spin", "Nudge", "Reset", "Hint", "Show me", stage, css(".verdict")]
@@ -102,7 +114,7 @@ fn open_on_either_screen() -> BrowserTab {
 test "a phone that's held sideways has a large mouth and all that's needed in sight" {
   set_time_limit(120s)
   tab = open_on_either_screen()
-  (width, height) = each((800, 390), (667, 375))
+  (width, height) = each(roomy_sideways_phones)
   tab.resize(width, height)
   wait(4s)
   expect out_of_sight(tab, for_play, width, height) == [] and verdict(tab) == first_verdict
@@ -123,13 +135,12 @@ test "a phone that's held sideways has a large mouth and all that's needed in si
 test "on any phone that's held sideways, every meal can be played without scrolling" {
   set_time_limit(180s)
   tab = open_on_either_screen()
-  phones = [(568, 320), (640, 360), (667, 375), (800, 390), (932, 430)]
   for meal in Meal.all {
     // The page is wide while a meal is picked, so that picking it can't be what scrolls.
     tab.resize(1280, 800)
     tab.click("Serve {meal.title}")
     tab.click("Hint")
-    for (width, height) in phones {
+    for (width, height) in sideways_phones {
       tab.resize(width, height)
       expect out_of_sight(tab, for_play + [css(".advice"), hint_picture], width, height) == []
     }
@@ -137,18 +148,19 @@ test "on any phone that's held sideways, every meal can be played without scroll
 
   tab.click("Show me")
   wait(until_report)
-  for (width, height) in phones {
+  for (width, height) in sideways_phones {
     tab.resize(width, height)
     expect out_of_sight(tab, for_play + ["Next meal"], width, height) == []
   }
 }
 
-test "Stop and its verdict are in sight, and neither press moves the stage, Reset or Hint" {
+test "Stop, its verdict and the warning after it are in sight, and cover and move nothing" {
   set_time_limit(180s)
   tab = open_on_either_screen()
   tab.set_frame_rate(4)
   steady = [stage, "Reset", "Hint"]
-  for (width, height) in [(667, 375), (390, 800), (1280, 800), (568, 320), (360, 700), (900, 600)] {
+  warning = css("p", text: shown_warning)
+  for (width, height) in windows {
     tab.resize(width, height)
     tab.click("Reset")
     before = steady.map(target => tab.bounding_box(target))
@@ -157,28 +169,13 @@ test "Stop and its verdict are in sight, and neither press moves the stage, Rese
     expect verdict(tab) == showing_verdict and not tab.overflows_horizontally(css(".verdict"))
     expect out_of_sight(tab, [css(".verdict"), "Stop"], width, height) == []
     expect steady.map(target => tab.bounding_box(target)) == before
-    tab.click("Stop")
-    expect steady.map(target => tab.bounding_box(target)) == before
-  }
-}
 
-test "the warning after Stop is in sight, covers nothing, and moves neither the stage nor a button" {
-  set_time_limit(180s)
-  tab = open_on_either_screen()
-  tab.set_frame_rate(4)
-  steady = [stage, "Reset", "Hint"]
-  warning = css("p", text: shown_warning)
-  for (width, height) in windows[..] + [(900, 700), (800, 390)] {
-    tab.resize(width, height)
-    tab.click("Reset")
-    before = steady.map(target => tab.bounding_box(target))
-    tab.click("Show me")
-    wait(500ms)
+    // The warning is tried with the hint off, and then on.
     tab.click("Stop")
     for _ in 0..2 {
       expect out_of_sight(tab, [warning], width, height) == []
       expect steady.map(target => tab.bounding_box(target)) == before
-      expect not tab.bounding_boxes(all_else).any(box => box.overlaps(before[0]))
+      expect boxes_over_stage(tab) == []
       expect not for_play.any(it => tab.bounding_box(it).overlaps(tab.bounding_box(warning)))
       tab.click("Hint")
     }
@@ -189,7 +186,7 @@ test "the notice of a bad save is in sight, and leaves room to play" {
   tab = open_on_either_screen()
   store_save(tab, bad_save)
   tab.click("Hint")
-  for (width, height) in [(390, 800), (667, 375), (800, 390), (900, 700), (1280, 800)] {
+  for (width, height) in roomy_windows {
     tab.resize(width, height)
     expect out_of_sight(tab, for_play + [role(:alert), hint_picture], width, height) == []
   }
@@ -205,19 +202,22 @@ test "the notice of a failed save is in sight, and covers none of the stage" {
   tab.press("enter")
   expect tab.has_text(role(:alert), "couldn't be saved")
   expect_stage_uncovered(tab)
-  for (width, height) in [(390, 800), (667, 375), (800, 390), (900, 700), (1280, 800)] {
+  for (width, height) in roomy_windows {
     tab.resize(width, height)
     expect out_of_sight(tab, for_play + [role(:alert)], width, height) == []
   }
 }
 
-test "the hint's picture is in sight with the stage, in any window" {
+test "the longest clue keeps off the stage, and its picture is in sight, in any window" {
+  set_time_limit(120s)
   tab = open_on_either_screen()
   tab.click("Serve The Great Shard")
   tab.click("Hint")
   for (width, height) in windows {
     tab.resize(width, height)
     expect out_of_sight(tab, [stage, hint_picture], width, height) == []
+    expect tab.bounding_boxes(css(".tank h2, .span, .advice, .hint-picture")).size == 4
+    expect boxes_over_stage(tab) == []
   }
 }
 
@@ -234,7 +234,7 @@ const for_report: List<Text> = [
 test "a second helping is played on a sideways phone without scrolling" {
   set_time_limit(120s)
   tab = open_on_either_screen()
-  (width, height) = each((800, 390), (667, 375))
+  (width, height) = each(roomy_sideways_phones)
   tab.resize(width, height)
   fit_crate(tab)
   finish_gulp()
@@ -260,7 +260,7 @@ test "a sideways phone has the ending and its menu in sight, and every meal's se
   set_time_limit(180s)
   tab = open_on_either_screen()
   store_save(tab, save_after(Meal.all.map(at_par)))
-  for (width, height) in [(667, 375), (800, 390)] {
+  for (width, height) in roomy_sideways_phones {
     tab.resize(width, height)
     expect out_of_sight(tab, [css(".ending dl"), css(".meals")], width, height) == []
     for meal in Meal.all {
