@@ -127,7 +127,7 @@ fn clear_hint_and_gulp() {
   @gulp = 0.0
 }
 
-// Sends a first serving down.
+// Sends a first serving down, from the player's hands or at the end of Show me.
 pub fn swallow() {
   (offered, earlier) = (@on_show, other_tabs.last_seen)
   was_shown = @phase != :aiming or @counts_as_shown
