@@ -44,15 +44,19 @@ pub live can_feed = @is_fitting and @is_second_helping
 // Whether the meal on show is listed in the belly, but isn't at rest there.
 pub live is_out_of_belly = @phase == :gulping or @is_holding_second
 
-// Whether the belly's entry for the meal on show has the pose on show.
-pub live is_listed_as_held = @eaten.contents.first_where(item => item.meal == @meal)?.pose == @held
+// How the belly lists the meal on show.
+pub live entry = @eaten.contents.first_where(item => item.meal == @meal)
 
 pub live best = @eaten.best(@meal)
 
 // Whatever other tabs do, a first gulp is listed in the pose on show, and the best that's reported
 // with a second helping is at least its clearance.
 tested claim if @phase is :gulping | :reporting {
-  if @is_second_helping { @best is some(room) and room >= @clearance } else { @is_listed_as_held }
+  if @is_second_helping {
+    @best is some(room) and room >= @clearance
+  } else {
+    @entry?.pose == @held
+  }
 }
 
 // The best that the latest gulp set is new until another tab beats it.

@@ -48,7 +48,7 @@ fn is_serving_outdated() -> Bool {
   if game.is_second_helping { return false }
   match game.phase {
     :aiming | :showing => save.eaten.has(game.meal)
-    :gulping | :reporting => not game.is_listed_as_held
+    :gulping | :reporting => game.entry?.pose != game.held
     :full => true
   }
 }
