@@ -40,8 +40,11 @@ const all_commands =
 
 var listener = shortcuts.Listener()
 
+// Written inside `press`, this call leaves the prover stuck on the claims in app.stet.
+fn order_for(event: KeyEvent) -> Order? { @listener.press(event, all_commands) }
+
 pub fn press(event: KeyEvent) {
-  order = @listener.press(event, all_commands) else return
+  order = order_for(event) else return
   match order {
     :move(move, stride) => make_move(move, stride)
     :feed => game.feed()
